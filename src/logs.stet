@@ -1,0 +1,76 @@
+// Reads one release's requests from CSV, a line at a time.
+import csv
+import time
+import ./response { Response }
+
+// `minute` counts from the start of 1970, in UTC.
+pub data Request { minute: Int, response: Response }
+
+pub data RequestLog { by_type: Map<Text, List<Request>> = Map() }
+
+pub fn RequestLog.add(edit self, type_name: Str, request: Request) {
+  @by_type.get_or_insert(type_name, []).push(request)
+}
+
+pub fn RequestLog.request_count(self) -> Int { @by_type.map((_, requests) => requests.size).sum() }
+
+pub fn RequestLog.timeout_count(self) -> Int {
+  @by_type.map((_, requests) => requests.count(request => request.response is :timeout)).sum()
+}
+
+pub type Problem = not_csv(csv.ErrorKind) | bad_header | bad_time | blank_type | bad_response
+
+pub fn Problem.message(self) -> Text {
+  match self {
+    :not_csv(kind) => "{kind.message()}"
+    :bad_header => "expected a header with the columns time, type and ms"
+    :bad_time => "expected a time with its zone, such as 2027-01-08T09:30:00+02:00"
+    :blank_type => "the request's type is blank"
+    :bad_response => "expected the word timeout, or milliseconds from 0 to 10^12"
+  }
+}
+
+pub data InvalidLine { line: Int, problem: Problem }
+
+pub unique type Reader { rows: csv.LineReader, log: RequestLog = RequestLog {} }
+
+pub fn Reader.new() -> Reader { Reader { rows: csv.named_line_reader(',') } }
+
+// A bad row is never skipped, since it might be the slow request that matters.
+pub fn Reader.add_line(edit self, line: [u8]) {
+  had_header = not @rows.names.is_empty()
+  match @rows.add_line(line) {
+    :row => add_row(edit @log, @rows) catch problem {
+      fail InvalidLine { line: @rows.line, problem }
+    }
+    :invalid(kind) => fail InvalidLine { line: @rows.error_line(), problem: :not_csv(kind) }
+    :need_input => if not had_header and not @rows.names.is_empty() { @check_header() }
+  }
+}
+
+pub fn Reader.finish(take self) -> RequestLog {
+  if @rows.end() is :invalid(kind) {
+    fail InvalidLine { line: @rows.error_line(), problem: :not_csv(kind) }
+  }
+
+  if @rows.names.is_empty() { fail InvalidLine { line: 1, problem: :bad_header } }
+  take @log
+}
+
+fn Reader.check_header(self) {
+  if not ["time", "type", "ms"].all(column => @rows.names.any(name => name == column)) {
+    fail InvalidLine { line: @rows.line, problem: :bad_header }
+  }
+}
+
+fn add_row(edit log: RequestLog, rows: csv.LineReader) {
+  moment = time.parse(cell(rows, "time")) else fail Problem.bad_time
+  type_name = cell(rows, "type")
+  if type_name.is_empty() { fail Problem.blank_type }
+  outcome = response.parse(cell(rows, "ms")) else fail Problem.bad_response
+  log.add(type_name, Request { minute: moment.micros().floor_div(60_000_000), response: outcome })
+}
+
+fn cell(rows: csv.LineReader, column: Str) -> Str {
+  (rows.get(column) else panic("the header was checked for this column")).trim()
+}

@@ -1,0 +1,66 @@
+fn read_log(text: [u8]) -> RequestLog {
+  var reader = Reader.new()
+  for line in text.split('\n') { reader.add_line(line) }
+  reader.finish()
+}
+
+const sample = """
+  ms,host,type,time
+  12.5,a,sign,1970-01-01T00:01:00Z
+  timeout,b,sign,1970-01-01T02:01:59.999+02:00
+
+  7,c, log in ,1969-12-31T23:59:59Z
+  """
+
+test "columns are found by name, and times fall into whole minutes of UTC" {
+  log = read_log(sample)
+  expect log.by_type.get("sign") == [
+    Request { minute: 1, response: :completed(12_500) },
+    Request { minute: 1, response: :timeout },
+  ]
+  expect log.by_type.get("log in") == [Request { minute: -1, response: :completed(7000) }]
+}
+
+test "every request and every timeout is counted" (rows: List<(u8, u16?)>) {
+  var text = "time,type,ms\n"
+  for (type_number, milliseconds) in rows {
+    outcome: Text = if milliseconds is some(number) { "{number}" } else { "timeout" }
+    text.add("2027-01-08T09:30:00Z,t{type_number % 3},{outcome}\n")
+  }
+
+  log = read_log(text)
+  expect log.request_count() == rows.size
+  expect log.timeout_count() == rows.count(row => row.1 is none)
+}
+
+test "a file needs its header" {
+  expect read_log(each("", "time,type\n", "2027-01-08T09:30:00Z,sign,12\n")) fails InvalidLine {
+    line: 1,
+    problem: :bad_header,
+  }
+}
+
+fn problem_in(row: Str) -> Problem? {
+  _ = read_log("time,type,ms\n2027-01-08T09:30:00Z,sign,12\n{row}") catch e {
+    expect e.line == 3
+    return e.problem
+  }
+
+  none
+}
+
+test "a bad row is refused with its line" {
+  expect problem_in("2027-01-08T09:30:00,sign,12") == :bad_time
+  expect problem_in("2027-01-08T09:30:00Z, ,12") == :blank_type
+  expect problem_in("2027-01-08T09:30:00Z,sign,") == :bad_response
+  expect problem_in("2027-01-08T09:30:00Z,sign") == :not_csv(:wrong_cell_count)
+  expect problem_in("2027-01-08T09:30:00Z,\"sign,12") == :not_csv(:unclosed_quote)
+}
+
+test "a damaged file is read or refused" (position: u16, new_byte: u8?) {
+  var input = copy sample.bytes
+  index = Int(position) % input.size
+  if new_byte is some(byte) { input[index] = byte } else { input.truncate(index) }
+  log = read_log(input) catch _ { return }
+  expect log.request_count() <= 3
+}
