@@ -1,0 +1,53 @@
+// Gives both releases the same mix of request types, and the same numbering of minutes.
+import ./logs { RequestLog }
+import ./samples { Sample, SharedType }
+
+// The mix that both are weighted to: the current release's, or the same share for every type.
+pub type Mix = current | even
+
+pub data Matched {
+  current: Sample,
+  trial: Sample,
+  minute_count: Size,  // of minutes in which either sample has a request
+  only_in_current: List<Text>,
+  only_in_trial: List<Text>,
+}
+
+pub fn match_mix(current: RequestLog, trial: RequestLog, mix: Mix) -> Matched {
+  types = shared_types(current, trial, mix)
+  minutes = minutes_of(current, types).union(minutes_of(trial, types)).keys().sorted()
+  Matched {
+    current: Sample(current, types, minutes),
+    trial: Sample(trial, types, minutes),
+    minute_count: minutes.size,
+    only_in_current: types_missing_from(trial, current),
+    only_in_trial: types_missing_from(current, trial),
+  }
+}
+
+fn shared_types(current: RequestLog, trial: RequestLog, mix: Mix) -> List<SharedType> {
+  current.by_type.filter_map((name, requests) => {
+    if not trial.by_type.has(name) { return none }
+    SharedType {
+      name,
+      share: match mix {
+        :current => requests.size
+        :even => 1
+      },
+    }
+  })
+}
+
+fn types_missing_from(log: RequestLog, other: RequestLog) -> List<Text> {
+  other.by_type.keys().filter(name => not log.by_type.has(name)).sorted()
+}
+
+fn minutes_of(log: RequestLog, types: [SharedType]) -> Set<Int> {
+  var minutes = Set<Int>()
+  for request_type in types {
+    requests = log.by_type.get(request_type.name) else panic("both releases have a shared type")
+    for request in requests { _ = minutes.add(request.minute) }
+  }
+
+  minutes
+}

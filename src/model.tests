@@ -1,0 +1,71 @@
+// A slow, plain model of weighted percentiles, for other tests to compare with. It shares no
+// arithmetic with the program.
+import ./logs { Request, RequestLog }
+import ./percentiles { Percentile }
+import ./response { Response }
+
+// There are few values of each, so that generated rows often tie, and share a minute or a type.
+pub type Minute = Int where 0 <= it <= 3
+pub type Kind = sign | log_in | status
+pub type Time = Int where 0 <= it <= 9
+
+// A row with no time is a timeout.
+pub data Row { minute: Minute, kind: Kind, micros: Time? }
+
+pub fn response_of(micros: Time?) -> Response {
+  if micros is some(time) { :completed(time) } else { :timeout }
+}
+
+pub fn log_of(rows: [Row]) -> RequestLog {
+  var log = RequestLog {}
+  for row in rows {
+    log.add(row.kind.name, Request { minute: row.minute, response: response_of(row.micros) })
+  }
+
+  log
+}
+
+fn count_of(rows: [Row], kind: Kind) -> Int { rows.count(row => row.kind == kind) }
+
+// The kinds that both releases have, with their shares.
+pub fn shares_of(current: [Row], trial: [Row], is_even: Bool) -> List<(Kind, Int)> {
+  kinds = Kind.all.filter(kind => count_of(current, kind) > 0 and count_of(trial, kind) > 0)
+  kinds.map(kind => (kind, if is_even { 1 } else { count_of(current, kind) }))
+}
+
+pub fn minutes_in(rows: [Row], shares: [(Kind, Int)]) -> List<Int> {
+  [0, 1, 2, 3].filter(minute => {
+    rows.any(row => row.minute == minute and shares.any(share => share.0 == row.kind))
+  })
+}
+
+// Writes out all of a minute's rows for each time that it's drawn.
+pub fn resampled(rows: [Row], drawn_minutes: [Int]) -> List<Row> {
+  drawn_minutes.flat_map(minute => rows.filter(row => row.minute == minute))
+}
+
+// Tries each time in turn. A kind with no rows is taken to respond in `if_missing`.
+pub fn percentile_of(
+  rows: [Row],
+  shares: [(Kind, Int)],
+  percentile: Percentile,
+  if_missing: Time?,
+) -> Time? {
+  var filled = copy rows, denominator = 1
+  for (kind, _) in shares {
+    if count_of(rows, kind) == 0 { filled.push(Row { minute: 0, kind, micros: if_missing }) }
+    denominator *= count_of(filled, kind)
+  }
+
+  all_weight = shares.sum(share => share.1) * denominator
+  for limit in 0..=9 {
+    weight = shares.sum(((kind, share)) => {
+      done = filled.count(row => row.kind == kind and row.micros is some(time) and time <= limit)
+      share * done * denominator / count_of(filled, kind)
+    })
+
+    if weight * 100_000 >= all_weight * percentile.units { return limit }
+  }
+
+  none
+}

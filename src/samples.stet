@@ -1,0 +1,109 @@
+// One release's requests, sorted once, so that each resample finds its percentiles in one pass.
+import ./logs { RequestLog }
+import ./percentiles { Percentile }
+import ./response { Response }
+import ./weights { Positive, Stratum, Tally }
+
+// A type of request that both releases have, with its share of the mix that they're weighted to.
+pub data SharedType { name: Text, share: Positive }
+
+// Positions in the lists of minutes and types that a sample was made with. They're narrow because
+// every resample reads one of these for each request.
+data Group { minute: u32, request_type: u32 }
+
+pub type Sample {
+  shares: List<Positive>,
+  responses: List<Response>,  // from the fastest to the slowest
+  groups: List<Group>,        // one for each response
+  group_sizes: Map<Group, Int>,
+}
+
+// A percentile's response. The two ends differ only in a resample that missed a type altogether:
+// that type's share of the weight could then lie anywhere from no time to a timeout.
+pub data Bounds { fastest: Response, slowest: Response }
+
+// `minutes` is sorted, and has every minute in which the log has one of these types.
+pub fn Sample.new(log: RequestLog, types: [SharedType], minutes: [Int]) -> Sample {
+  var entries = List<(Response, Group)>(), group_sizes = Map<Group, Int>()
+  for at, request_type in types {
+    requests = log.by_type.get(request_type.name) else panic("both releases have a shared type")
+    for request in requests {
+      minute = minutes.partition_point(earlier => earlier < request.minute)
+      group = Group { minute: u32(minute), request_type: u32(at) }
+      entries.push((request.response, group))
+      group_sizes.increment(group)
+    }
+  }
+
+  entries.sort_by_int(entry => entry.0.rank())
+  Sample {
+    shares: types.map(request_type => request_type.share),
+    responses: entries.map(entry => entry.0),
+    groups: entries.map(entry => entry.1),
+    group_sizes,
+  }
+}
+
+pub fn Sample.minute_count(self) -> Size {
+  Set.of(@group_sizes.map((group, _) => group.minute)).size
+}
+
+pub fn Sample.count_beyond(self, percentile: Percentile) -> Int {
+  if @shares.is_empty() { return 0 }
+  weights.count_beyond(@strata(@type_sizes(_ => 1)), percentile)
+}
+
+// For each percentile, returns the fastest response with at least that much of the weight at or
+// below it, when minute m is taken `draws[m]` times.
+pub fn Sample.percentiles(self, draws: [u32], wanted: [Percentile]) -> List<Bounds> {
+  require wanted.is_sorted()
+
+  sizes = @type_sizes(minute => draws[minute])
+  strata = @strata(sizes)
+  slowest = @scan(Tally(strata), draws, wanted)
+  if not sizes.has(0) {
+    return slowest.map(found => Bounds { fastest: found, slowest: found })
+  }
+
+  var head_start = Tally(strata)
+  for at, size in sizes {
+    if size == 0 { head_start.add(at, 1) }
+  }
+
+  fastest = @scan(head_start, draws, wanted)
+  List.filled_by(wanted.size, at => Bounds { fastest: fastest[at], slowest: slowest[at] })
+}
+
+fn Sample.type_sizes(self, times_drawn: fn(u32) -> u32) -> List<Int> {
+  var sizes = List.filled(@shares.size, 0)
+  for group, size in @group_sizes {
+    sizes[group.request_type] += size * times_drawn(group.minute)
+  }
+
+  sizes
+}
+
+// A type with no requests gets one stand-in, which carries its whole share.
+fn Sample.strata(self, sizes: [Int]) -> List<Stratum> {
+  List.filled_by(sizes.size, at => Stratum { share: @shares[at], requests: max(sizes[at], 1) })
+}
+
+// Stand-ins that `tally` has already counted take no time, and the others rank as timeouts.
+fn Sample.scan(self, take tally: Tally, draws: [u32], wanted: [Percentile]) -> List<Response> {
+  var found = List<Response>(), passed = 0
+  for percentile in wanted {
+    while passed < @groups.size and not tally.has_reached(percentile) {
+      group = @groups[passed]
+      tally.add(group.request_type, draws[group.minute])
+      passed += 1
+    }
+
+    if not tally.has_reached(percentile) {
+      found.push(:timeout)
+    } else {
+      found.push(if passed == 0 { :completed(0) } else { @responses[passed - 1] })
+    }
+  }
+
+  found
+}
