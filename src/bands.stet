@@ -1,0 +1,77 @@
+// The band around each shift, from resampling whole minutes. Requests in one minute share its load
+// and its hiccups, so resampling them one by one would make the band too narrow.
+import parallel
+import random
+import ./matching { Matched }
+import ./percentiles { Percent, Percentile, whole }
+import ./response { Shift }
+import ./samples { Bounds }
+
+pub data Band { low: Shift, high: Shift }
+
+pub type Confidence = Percent where 50 <= it < 100
+pub type ResampleCount = Int where 1 <= it <= 100_000
+
+pub data Resampling { seed: Int, count: ResampleCount, confidence: Confidence }
+  where edge_place(count, confidence) >= 1
+
+// The place of a band's edge among the resamples, counted from 1 at the nearer end. It's 0 if there
+// are too few resamples for that confidence.
+pub fn edge_place(count: ResampleCount, confidence: Confidence) -> Int {
+  (count + 1) * (whole - confidence.units) / (2 * whole)
+}
+
+// Returns a band for each of the percentiles, which are sorted.
+pub fn resample(matched: Matched, wanted: [Percentile], resampling: Resampling) -> List<Band> {
+  resamples = parallel.filled_by(resampling.count, index => {
+    // Both releases get the same minutes, so that trouble which hit them both cancels out.
+    draws = draw_minutes(matched.minute_count, resampling.seed, index)
+    current = matched.current.percentiles(draws, wanted)
+    trial = matched.trial.percentiles(draws, wanted)
+    List.filled_by(wanted.size, at => possible_shifts(current[at], trial[at]))
+  })
+
+  List.filled_by(wanted.size, at => central_band(resamples.map(shifts => shifts[at]), resampling))
+}
+
+// Draws as many minutes as there are, with replacement, and returns how often each came up.
+fn draw_minutes(minute_count: Size, seed: Int, resample_index: Int) -> List<u32> {
+  claim result.size == minute_count and result.sum() == minute_count
+
+  var generator = random.stream(seed, resample_index)
+  var draws = List.filled(minute_count, u32(0))
+  for _ in 0..minute_count { draws[generator.below(minute_count)] += 1 }
+  draws
+}
+
+// Every shift that the two could have. What isn't known counts against both a pass and a fail.
+pub fn possible_shifts(current: Bounds, trial: Bounds) -> Band {
+  claim (result.high is :endlessly_slower) == (trial.slowest is :timeout)
+  claim (result.low is :endlessly_faster) == (current.slowest is :timeout)
+
+  Band {
+    low: response.shift(current.slowest, trial.fastest) else :endlessly_faster,
+    high: response.shift(current.fastest, trial.slowest) else :endlessly_slower,
+  }
+}
+
+fn central_band(resamples: [Band], resampling: Resampling) -> Band {
+  require resamples.size == resampling.count
+
+  // A 95% band leaves out at most 2.5% of the resamples on each side.
+  spec allowed = resampling.count * (whole - resampling.confidence.units)
+  claim 2 * whole * resamples.count(each => each.high.rank() > result.high.rank()) <= allowed
+  claim 2 * whole * resamples.count(each => each.low.rank() < result.low.rank()) <= allowed
+
+  place = edge_place(resampling.count, resampling.confidence)
+  by_low = resamples.sorted_by(each => each.low.rank())
+  by_high = resamples.sorted_by(each => each.high.rank())
+  Band { low: by_low[place - 1].low, high: by_high[resamples.size - place].high }
+}
+
+pub fn Band.widened_to(self, other: Band) -> Band {
+  Band {
+    low: if other.low.rank() < @low.rank() { other.low } else { @low },
+    high: if other.high.rank() > @high.rank() { other.high } else { @high },
+  }
+}
