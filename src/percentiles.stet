@@ -5,3 +5,13 @@ pub type Percentile = Percent where 0 < it < 100
 
 // 100%, in a Percent's units.
 pub const whole = 100_000
+
+// Every whole percentile, the tenths from p99 up, and the required ones, in order.
+pub fn plotted(required: [Percentile]) -> List<Percentile> {
+  var all = copy required
+  for units in 1000..=99_000 by 1000 { all.push(Percent.units(units)) }
+  for units in 99_100..=99_900 by 100 { all.push(Percent.units(units)) }
+  all.sort()
+  all.dedup()
+  all
+}

@@ -22,6 +22,8 @@ pub type Sample {
 // that type's share of the weight could then lie anywhere from no time to a timeout.
 pub data Bounds { fastest: Response, slowest: Response }
 
+pub fn Bounds.exactly(known: Response) -> Bounds { Bounds { fastest: known, slowest: known } }
+
 // `minutes` is sorted, and has every minute in which the log has one of these types.
 pub fn Sample.new(log: RequestLog, types: [SharedType], minutes: [Int]) -> Sample {
   var entries = List<(Response, Group)>(), group_sizes = Map<Group, Int>()
@@ -61,9 +63,7 @@ pub fn Sample.percentiles(self, draws: [u32], wanted: [Percentile]) -> List<Boun
   sizes = @type_sizes(minute => draws[minute])
   strata = @strata(sizes)
   slowest = @scan(Tally(strata), draws, wanted)
-  if not sizes.has(0) {
-    return slowest.map(found => Bounds { fastest: found, slowest: found })
-  }
+  if not sizes.has(0) { return slowest.map(found => Bounds.exactly(found)) }
 
   var head_start = Tally(strata)
   for at, size in sizes {

@@ -1,0 +1,135 @@
+// Compares two releases, from their requests to the verdict.
+import ./allowance { Allowance }
+import ./bands { Band, Resampling }
+import ./logs { RequestLog }
+import ./matching { Matched, Mix }
+import ./percentiles { Percentile }
+import ./response { Response }
+import ./samples { Bounds, Sample }
+import ./verdict { Point, Reading, Verdict, is_wholly_above, is_wholly_within }
+import ./weights { Positive }
+
+pub type Required = List<Percentile> where not it.is_empty()
+
+pub data Policy {
+  required: Required,
+  allowance: Allowance,
+  mix: Mix,
+  min_beyond: Positive,
+  min_minutes: Positive,
+  resampling: Resampling,
+}
+
+// `requests` and `timeouts` are plain counts of the whole log. `minutes` counts those with a
+// request of a type that both releases have.
+pub data Release { requests: Int, timeouts: Int, minutes: Int, unmatched_types: List<Text> }
+
+pub data Comparison {
+  current: Release,
+  trial: Release,
+  points: List<Point>,
+  required_points: List<Point>,
+  verdict: Verdict,
+}
+
+pub fn compare(current_log: RequestLog, trial_log: RequestLog, policy: Policy) -> Comparison {
+  // A percentile is drawn exactly when both releases have enough requests beyond it.
+  claim every point in result.points { is_drawn_if_supported(point, policy) }
+
+  claim if result.verdict is :passed {
+    every percentile in policy.required {
+      any point in result.points {
+        point.percentile == percentile and is_wholly_within(point) and does_no_harm(point)
+      }
+    }
+  }
+
+  claim if result.verdict is :failed {
+    any point in result.points {
+      policy.required.has(point.percentile) and is_wholly_above(point)
+    }
+  }
+
+  claim if result.verdict is not :keep_waiting {
+    result.current.minutes >= policy.min_minutes and result.trial.minutes >= policy.min_minutes
+  }
+
+  matched = matching.match_mix(current_log, trial_log, policy.mix)
+  current = describe(current_log, matched.current, matched.only_in_current)
+  trial = describe(trial_log, matched.trial, matched.only_in_trial)
+  points = measure(matched, policy)
+  required_points = policy.required.map(percentile => point_at(points, percentile))
+  decision = verdict.decide(
+    required_points,
+    has_enough_minutes: min(current.minutes, trial.minutes) >= policy.min_minutes,
+    has_same_types: current.unmatched_types.is_empty() and trial.unmatched_types.is_empty(),
+  )
+  Comparison { current, trial, points, required_points, verdict: decision }
+}
+
+spec fn is_drawn_if_supported(point: Point, policy: Policy) -> Bool {
+  (point.reading is not none)
+    == (point.current_beyond >= policy.min_beyond and point.trial_beyond >= policy.min_beyond)
+}
+
+// Whatever the band says, the trial's users didn't time out here, or wait longer than is allowed.
+spec fn does_no_harm(point: Point) -> Bool {
+  reading = point.reading else return false
+  :completed(after) = reading.trial else return false
+  :completed(before) = reading.current else return true
+  after <= before + reading.allowed
+}
+
+fn describe(log: RequestLog, sample: Sample, unmatched_types: [Text]) -> Release {
+  Release {
+    requests: log.request_count(),
+    timeouts: log.timeout_count(),
+    minutes: sample.minute_count(),
+    unmatched_types,
+  }
+}
+
+fn point_at(points: [Point], percentile: Percentile) -> Point {
+  points.first_where(point => point.percentile == percentile)
+    else panic("every required percentile is plotted")
+}
+
+fn measure(matched: Matched, policy: Policy) -> List<Point> {
+  claim every point in result { is_drawn_if_supported(point, policy) }
+  claim every point in result {
+    if is_wholly_within(point) { does_no_harm(point) }
+  }
+
+  wanted = percentiles.plotted(policy.required)
+  once = List.filled(matched.minute_count, u32(1))
+  current = matched.current.percentiles(once, wanted)
+  trial = matched.trial.percentiles(once, wanted)
+  resampled = bands.resample(matched, wanted, policy.resampling)
+
+  var points = List<Point>()
+  for at, percentile in wanted {
+    current_beyond = matched.current.count_beyond(percentile)
+    trial_beyond = matched.trial.count_beyond(percentile)
+    var point = Point { percentile, current_beyond, trial_beyond, reading: none }
+    if min(current_beyond, trial_beyond) >= policy.min_beyond {
+      // Taking each minute once misses no type, so a percentile's two bounds are the same.
+      point.reading =
+        reading_of(current[at].slowest, trial[at].slowest, resampled[at], policy.allowance)
+    }
+
+    points.push(point)
+  }
+
+  points
+}
+
+// The band is stretched over the observed shift, so that no luck in resampling can overrule it.
+fn reading_of(current: Response, trial: Response, resampled: Band, allowed: Allowance) -> Reading {
+  observed = bands.possible_shifts(Bounds.exactly(current), Bounds.exactly(trial))
+  Reading {
+    current,
+    trial,
+    band: resampled.widened_to(observed),
+    allowed: allowed.micros_over(current),
+  }
+}

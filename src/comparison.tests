@@ -1,0 +1,88 @@
+import random
+import ./model { Row, log_of }
+import ./traffic { Batch, dealt, steady }
+
+fn verdict_on(trial: RequestLog) -> Verdict {
+  compare(steady(5000, 100), trial, traffic.policy).verdict
+}
+
+test "a trial passes up to the allowance, and fails past it" {
+  expect verdict_on(steady(1000, each(1, 100, 120))) == :passed
+  expect verdict_on(steady(1000, 121)) == :failed
+}
+
+test "a slow tail fails, though the average is better" {
+  expect verdict_on(dealt([Batch { count: 980, ms: 50 }, Batch { count: 20, ms: 900 }])) == :failed
+}
+
+test "one request too few leaves p99 undrawn, and prevents a pass" {
+  result = compare(steady(each(999, 5000), 100), steady(999, 100), traffic.policy)
+  expect result.verdict == :keep_waiting
+  expect result.points.all(point => (point.reading is none) == (point.percentile >= 99))
+  expect compare(steady(999, 100), steady(5000, 100), traffic.policy).verdict == :keep_waiting
+}
+
+test "p99 is a timeout once more than 1% of requests are" {
+  for (timeouts, p99) in [(10, Response.completed(100_000)), (11, Response.timeout)] {
+    trial = dealt([Batch { count: 1000 - timeouts, ms: 100 }, Batch { count: timeouts, ms: none }])
+    result = compare(steady(5000, 100), trial, traffic.policy)
+    expect result.trial.timeouts == timeouts
+    expect result.required_points[1].reading?.trial == p99
+    expect (result.verdict is :passed) == (timeouts == 10)
+  }
+}
+
+test "timeouts fail a trial, unless the current release has them too" {
+  expect verdict_on(steady(1000, none)) == :failed
+  expect compare(steady(1000, none), steady(1000, none), traffic.policy).verdict == :keep_waiting
+  expect compare(steady(1000, none), steady(1000, 9000), traffic.policy).verdict == :passed
+}
+
+fn two_types(quick_count: Int, slow_count: Int, slow_ms: Int) -> RequestLog {
+  dealt([
+    Batch { name: "status", count: quick_count, ms: 10 },
+    Batch { count: slow_count, ms: slow_ms },
+  ])
+}
+
+test "a heavier mix isn't a slowdown, and a lighter one doesn't hide one" (mix: Mix) {
+  policy = Policy { ..traffic.policy, required: [25, 75], mix }
+  expect compare(two_types(900, 100, 500), two_types(100, 900, 500), policy).verdict == :passed
+  expect compare(two_types(100, 900, 500), two_types(900, 100, 600), policy).verdict == :failed
+}
+
+test "a type that one release lacks prevents a pass but not a fail, and its timeouts count" {
+  lost = Batch { name: "unknown", count: 7, ms: none }
+  with_lost = dealt([Batch { count: 1000, ms: 100 }, lost])
+  result = compare(steady(1000, 100), with_lost, traffic.policy)
+  expect result.verdict == :keep_waiting
+  expect result.trial
+    == Release { requests: 1007, timeouts: 7, minutes: 10, unmatched_types: ["unknown"] }
+  expect compare(with_lost, steady(1000, 100), traffic.policy).verdict == :keep_waiting
+  expect verdict_on(dealt([Batch { count: 1000, ms: 200 }, lost])) == :failed
+}
+
+test "too few minutes give neither a pass nor a fail" {
+  expect verdict_on(dealt([Batch { count: 1000, ms: each(100, 900) }], minutes: each(1, 9)))
+    == :keep_waiting
+}
+
+test "with no requests, nothing is drawn" {
+  result = compare(steady(each(0, 1000), 100), steady(0, 100), traffic.policy)
+  expect result.verdict == :keep_waiting
+  expect result.points.size == 108 and result.points.all(point => point.reading is none)
+}
+
+test "the order of the rows makes no difference" (current: List<Row>, trial: List<Row>, seed: Int) {
+  policy = Policy {
+    ..traffic.policy,
+    min_beyond: 1,
+    resampling: Resampling { seed, count: 9, confidence: 60 },
+  }
+
+  var generator = random.new(seed)
+  shuffled_current = generator.sample(current, current.size)
+  shuffled_trial = generator.sample(trial, trial.size)
+  expect compare(log_of(shuffled_current), log_of(shuffled_trial), policy)
+    == compare(log_of(current), log_of(trial), policy)
+}
