@@ -1,0 +1,155 @@
+// The words and figures that the picture and the terminal's summary share.
+import printf
+import unicode
+import ./comparison { Comparison, Policy, Release }
+import ./percentiles { Percent }
+import ./response { Response, Shift }
+import ./verdict { Finding, Point, Verdict }
+
+pub table headline(outcome: Verdict) -> Str {
+  :passed       => "PASS"
+  :failed       => "FAIL"
+  :keep_waiting => "KEEP WAITING"
+}
+
+table finding_text(finding: Finding) -> Str {
+  :within_allowance => "within"
+  :too_slow         => "too slow"
+  :unclear          => "unclear"
+  :too_few          => "too few"
+}
+
+pub fn percent_text(percent: Percent) -> Text { percent.text().without_trailing_zeros() }
+
+pub fn percentile_name(percentile: Percent) -> Text { "p{percent_text(percentile)}" }
+
+type Milliseconds = Decimal(3)
+
+// From 10 ms up, this rounds to a tenth.
+pub fn milliseconds(micros: Int) -> Text {
+  exact = Milliseconds.units(micros)
+  rounded = exact.round(if micros.abs() < 10_000 { 3 } else { 1 }, :half_even)
+    else panic("no time is near the limit of an Int")
+  rounded.text().without_trailing_zeros().with_commas()
+}
+
+pub fn signed_milliseconds(micros: Int) -> Text {
+  if micros > 0 { "+{milliseconds(micros)}" } else { milliseconds(micros) }
+}
+
+fn response_text(outcome: Response) -> Text {
+  match outcome {
+    :completed(micros) => milliseconds(micros)
+    :timeout => "timeout"
+  }
+}
+
+fn shift_text(shift: Shift) -> Text {
+  match shift {
+    :endlessly_faster => "-∞"
+    :by(micros) => signed_milliseconds(micros)
+    :endlessly_slower => "+∞"
+  }
+}
+
+pub const column_titles: List<Text> = [
+  "required", "current ms", "trial ms", "shift", "band", "allowed", "beyond", "finding",
+]
+
+// A cell for each of `column_titles`.
+pub fn table_row(point: Point) -> List<Text> {
+  var row: List<Text> = [percentile_name(point.percentile)]
+  if point.reading is some(reading) {
+    row.append([
+      response_text(reading.current),
+      response_text(reading.trial),
+      response.shift(reading.current, reading.trial).map(shift_text) else "unknown",
+      "{shift_text(reading.band.low)} to {shift_text(reading.band.high)}",
+      signed_milliseconds(reading.allowed),
+    ])
+  } else {
+    row.grow_by(5, "-")
+  }
+
+  row.push(min(point.current_beyond, point.trial_beyond).with_commas())
+  row.push(finding_text(point.finding()))
+  row
+}
+
+fn counted(count: Int, noun: Str) -> Text {
+  if count == 1 { "1 {noun}" } else { "{count.with_commas()} {noun}s" }
+}
+
+pub fn totals(release: Release) -> Text {
+  [
+    counted(release.requests, "request"),
+    counted(release.timeouts, "timeout"),
+    counted(release.minutes, "minute") + " compared",
+  ].join(", ")
+}
+
+// A sentence for each thing that stands in the way of a pass, or one to say that nothing does.
+pub fn reasons(result: Comparison, policy: Policy) -> List<Text> {
+  if result.verdict is :passed {
+    return ["The whole band is within the allowance at every required percentile."]
+  }
+
+  var sentences = List<Text>()
+  if percentiles_with(result, :too_slow) is some(names) {
+    sentences.push("The whole band is above the allowance at {names}.")
+  }
+
+  if percentiles_with(result, :unclear) is some(names) {
+    sentences.push("The band crosses the allowance at {names}.")
+  }
+
+  if percentiles_with(result, :too_few) is some(names) {
+    sentences.push("Too few requests lie beyond {names}: each release needs {policy.min_beyond}.")
+  }
+
+  for (name, release) in [("current", result.current), ("trial", result.trial)] {
+    if release.minutes < policy.min_minutes {
+      minutes = counted(release.minutes, "minute")
+      sentences.push(
+        "The {name} release has {minutes} to resample, and needs {policy.min_minutes}."
+      )
+    }
+
+    if not release.unmatched_types.is_empty() {
+      types = type_list(release.unmatched_types)
+      sentences.push("Only the {name} release has {types}, which can't be compared.")
+    }
+  }
+
+  sentences
+}
+
+fn percentiles_with(result: Comparison, finding: Finding) -> Text? {
+  points = result.required_points.filter(point => point.finding() == finding)
+  if points.is_empty() { return none }
+  points.map(point => percentile_name(point.percentile)).join(", ")
+}
+
+// The names come from the logs, so they may be many, long or unsafe to print.
+fn type_list(names: [Text]) -> Text {
+  shown = names.first_items(5).map(name => {
+    "\"{unicode.truncate(printf.replace_control_chars(name), 40)}\""
+  })
+
+  listed = shown.join(", ")
+  if shown.size == names.size { return listed }
+  "{listed} and {counted(names.size - shown.size, "more type")}"
+}
+
+pub fn summary(result: Comparison, policy: Policy) -> Text {
+  rows = [column_titles] + result.required_points.map(table_row)
+  figures = unicode.format_table(rows, [:left, :right, :right, :right, :right, :right, :right])
+  """
+    {headline(result.verdict)}
+    {reasons(result, policy).join("\n")}
+
+    {figures}
+    current: {totals(result.current)}
+    trial:   {totals(result.trial)}
+    """
+}

@@ -1,0 +1,32 @@
+import ./traffic { Batch, dealt, steady }
+
+test "times keep their microseconds only when they're short" {
+  expect [0, 1, 9999, 10_049, -1_234_560, 1_000_000].map(signed_milliseconds)
+    == ["0", "+0.001", "+9.999", "+10", "-1,234.6", "+1,000"]
+}
+
+test "the summary gives the verdict, its reasons and the figures" {
+  result = comparison.compare(steady(2000, 100), steady(500, none), traffic.policy)
+  expect summary(result, traffic.policy) == """
+    FAIL
+    The whole band is above the allowance at p50.
+    Too few requests lie beyond p99: each release needs 10.
+
+    required  current ms  trial ms  shift      band  allowed  beyond  finding
+    p50              100   timeout     +∞  +∞ to +∞      +20     250  too slow
+    p99                -         -      -         -        -       5  too few
+
+    current: 2,000 requests, 0 timeouts, 10 minutes compared
+    trial:   500 requests, 500 timeouts, 10 minutes compared
+    """
+}
+
+test "each reason to wait is given" {
+  strays = ["a\n", "b", "c", "d", "e", "f"].map(name => Batch { name, count: 1, ms: 1 })
+  trial = dealt(strays + [Batch { count: 1000, ms: none }], minutes: 1)
+  expect reasons(comparison.compare(steady(1000, none), trial, traffic.policy), traffic.policy) == [
+    "The band crosses the allowance at p50, p99.",
+    "The trial release has 1 minute to resample, and needs 10.",
+    `Only the trial release has "a�", "b", "c", "d", "e" and 1 more type, which can't be compared.`,
+  ]
+}
