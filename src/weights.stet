@@ -3,7 +3,7 @@
 import big { Integer }
 import ./percentiles { Percentile, whole }
 
-pub type Positive = Size where it >= 1
+pub type Positive = Int where it >= 1
 
 // One type of request in one release. `share` is relative to the sum of all the types' shares.
 pub data Stratum { share: Positive, requests: Positive }
