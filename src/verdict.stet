@@ -6,6 +6,8 @@ import ./response { Response, Shift }
 // `allowed` is the allowed slowdown, in microseconds.
 pub data Reading { current: Response, trial: Response, band: Band, allowed: Int }
 
+pub fn Reading.shift(self) -> Shift? { response.shift(@current, @trial) }
+
 // A percentile with too few requests beyond it has no reading, so there's nothing to draw.
 pub data Point { percentile: Percentile, current_beyond: Int, trial_beyond: Int, reading: Reading? }
 

@@ -63,7 +63,7 @@ pub fn table_row(point: Point) -> List<Text> {
     row.append([
       response_text(reading.current),
       response_text(reading.trial),
-      response.shift(reading.current, reading.trial).map(shift_text) else "unknown",
+      reading.shift().map(shift_text) else "unknown",
       "{shift_text(reading.band.low)} to {shift_text(reading.band.high)}",
       signed_milliseconds(reading.allowed),
     ])

@@ -1,0 +1,149 @@
+// The plot itself: the shift at each percentile, its band and the allowance.
+import markup
+import ./allowance { Allowance }
+import ./axes { PercentileAxis, ShiftAxis }
+import ./comparison { Comparison, Policy }
+import ./percentiles { Percentile }
+import ./response { Shift }
+import ./svg { Spot }
+import ./verdict { Point, Reading }
+import ./wording
+
+pub const height = 440.0
+const left = 92.0
+const right = 924.0
+const top = 22.0
+const bottom = 392.0
+
+// A shift to or from a timeout has no size, so it's drawn in a lane above or below the scale.
+const lane_height = 22.0
+
+type Frame { across: PercentileAxis, up: ShiftAxis }
+
+// A reading, and where it goes from left to right.
+data Placed { x: F64, reading: Reading }
+
+pub fn draw(result: Comparison, policy: Policy) -> List<Html> {
+  frame = Frame(result.points, policy.allowance)
+
+  // The count beyond a percentile only falls as it rises, so the drawn ones come first, with no
+  // gap.
+  drawn = result.points.filter_map(point => {
+    Placed { x: frame.across.x(point.percentile), reading: try point.reading }
+  })
+
+  var shapes = undrawn_region(drawn.last()?.x else left)
+  shapes.append(frame.grid(policy.required))
+  shapes.push(frame.band(drawn))
+  shapes.append(frame.allowance_line(drawn, policy.allowance))
+  shapes.push(frame.curve(drawn))
+  for point in result.required_points { shapes.append(frame.marker(point)) }
+  shapes.append(captions())
+  shapes
+}
+
+fn Frame.new(points: [Point], allowed: Allowance) -> Frame {
+  var values = List<Int>()
+  if allowed is :fixed(micros) { values.push(micros) }
+  for point in points {
+    reading = point.reading else continue
+    values.push(reading.allowed)
+    for edge in [reading.band.low, reading.band.high] {
+      if edge is :by(micros) { values.push(micros) }
+    }
+  }
+
+  Frame {
+    across: PercentileAxis { left, right, last: points[points.size - 1].percentile },
+    up: ShiftAxis(top + lane_height, bottom - lane_height, values),
+  }
+}
+
+fn Frame.y(self, shift: Shift) -> F64 {
+  match shift {
+    :endlessly_slower => top + lane_height / 2.0
+    :by(micros) => @up.y(micros)
+    :endlessly_faster => bottom - lane_height / 2.0
+  }
+}
+
+fn undrawn_region(start: F64) -> List<Html> {
+  var shapes = List<Html>()
+  if start < right {
+    shapes.push(svg.rectangle("undrawn", start, top, right - start, bottom - top))
+  }
+
+  if right - start >= 110.0 {
+    shapes.push(svg.label("note middle", (start + right) / 2.0, bottom - 36.0, "too few requests"))
+  }
+
+  shapes
+}
+
+fn Frame.grid(self, required: [Percentile]) -> List<Html> {
+  var shapes: List<Html> = [
+    svg.rectangle("lane", left, top, right - left, lane_height),
+    svg.rectangle("lane", left, bottom - lane_height, right - left, lane_height),
+  ]
+  for percentile in @across.ticks(required) {
+    x = @across.x(percentile)
+    class = if required.has(percentile) { "strong middle" } else { "note middle" }
+    shapes.push(svg.vertical("grid", x, top + lane_height, bottom + 5.0))
+    shapes.push(svg.label(class, x, bottom + 19.0, wording.percentile_name(percentile)))
+  }
+
+  for micros in @up.ticks() {
+    y = @up.y(micros)
+    shapes.push(svg.horizontal(if micros == 0 { "zero" } else { "grid" }, left, right, y))
+    shapes.push(svg.label("note end", left - 8.0, y + 4.0, wording.signed_milliseconds(micros)))
+  }
+
+  shapes
+}
+
+fn captions() -> List<Html> {
+  [
+    svg.label("note", left, top - 8.0, "Trial minus current, in ms. Higher is slower."),
+    svg.label("note end", right, top - 8.0, "The scale tightens away from 0."),
+    svg.label("note end", left - 8.0, top + 13.0, "+∞"),
+    svg.label("note", left + 8.0, top + 15.0, "the trial may time out"),
+    svg.label("note end", left - 8.0, bottom - 5.0, "-∞"),
+    svg.label("note", left + 8.0, bottom - 7.0, "the current release may time out"),
+    svg.label("note middle", (left + right) / 2.0, bottom + 38.0, "Percentile of response time"),
+  ]
+}
+
+fn Frame.band(self, drawn: [Placed]) -> Html {
+  upper = drawn.map(placed => Spot { x: placed.x, y: @y(placed.reading.band.high) })
+  lower = drawn.map(placed => Spot { x: placed.x, y: @y(placed.reading.band.low) })
+  svg.polygon("band", upper + lower.reversed())
+}
+
+// A relative allowance depends on the current release's time, so it ends where the readings do.
+fn Frame.allowance_line(self, drawn: [Placed], allowed: Allowance) -> List<Html> {
+  spots: List<Spot> = match allowed {
+    :fixed(micros) => [left, right].map(x => Spot { x, y: @up.y(micros) })
+    :relative(_) => drawn.map(placed => Spot { x: placed.x, y: @up.y(placed.reading.allowed) })
+  }
+
+  ends = spots.last_items(1) + spots.first_items(1)
+  corners = ends.map(end => Spot { x: end.x, y: top + lane_height })
+  [svg.polygon("excess", spots + corners), svg.polyline("allowance", spots)]
+}
+
+// The curve stops where both releases time out, which they then do at every higher percentile.
+fn Frame.curve(self, drawn: [Placed]) -> Html {
+  spots = drawn.filter_map(placed => { Spot { x: placed.x, y: @y(try placed.reading.shift()) } })
+  svg.polyline("shift", spots)
+}
+
+fn Frame.marker(self, point: Point) -> List<Html> {
+  reading = point.reading else return []
+  class = "marker {point.finding().name}"
+  x = @across.x(point.percentile)
+  (upper, lower) = (@y(reading.band.high), @y(reading.band.low))
+  var shapes = [upper, lower].map(y => svg.horizontal(class, x - 6.0, x + 6.0, y))
+  shapes.push(svg.vertical(class, x, upper, lower))
+  if reading.shift() is some(shift) { shapes.push(svg.dot(class, x, @y(shift))) }
+  shapes
+}

@@ -1,0 +1,72 @@
+import ./logs { RequestLog }
+import ./traffic { Batch, dealt, steady }
+
+fn chart_of(trial: RequestLog, policy: Policy = traffic.policy) -> List<Html> {
+  draw(comparison.compare(steady(10_000, 100), trial, policy), policy)
+}
+
+// Reads back the corners of every line and polygon whose class starts with these words.
+fn spots_in(shapes: [Html], class: Str) -> List<Spot> {
+  var spots = List<Spot>()
+  for shape in shapes {
+    (start, some(rest)) = shape.text().cut_text("points='") else continue
+    if not start.contains("class='{class}") { continue }
+    for pair in rest.cut('\'').0.words() {
+      [x, y] = pair.split(',').filter_map(number => number.to_float()) else panic("not a point")
+      spots.push(Spot { x, y })
+    }
+  }
+
+  spots
+}
+
+test "nothing is drawn past the last percentile that has enough requests" {
+  shapes = chart_of(steady(100, 110))
+  p90 = PercentileAxis { left, right, last: 99.9 }.x(90)
+  expect spots_in(shapes, "shift").size == 90 and spots_in(shapes, "band").size == 180
+  expect spots_in(shapes, each("shift", "band", "marker")).all(spot => spot.x < p90 + 0.1)
+  expect shapes.any(shape => shape.text().contains("undrawn"))
+}
+
+test "with enough requests, every percentile is drawn" {
+  shapes = chart_of(steady(10_000, 110))
+  expect spots_in(shapes, "shift").size == 108
+  expect not shapes.any(shape => shape.text().contains("undrawn"))
+}
+
+test "the band is drawn on the side of the allowance that the verdict says" {
+  allowed = each(Allowance.fixed(20_000), Allowance.relative(20))
+  for (ms, finding) in [(110, "within_allowance"), (130, "too_slow")] {
+    shapes = chart_of(steady(1000, ms), Policy { ..traffic.policy, allowance: allowed })
+    line = spots_in(shapes, "allowance")[0].y
+    expect spots_in(shapes, "band").all(spot => (spot.y < line) == (ms > 120))
+    expect spots_in(shapes, "marker {finding}").size == 12
+  }
+}
+
+test "a band that's unclear is drawn across the allowance" {
+  // Three of the ten minutes are slow.
+  var trial = dealt([Batch { count: 700, ms: 100 }], minutes: 7)
+  for number in 0..300 {
+    trial.add("sign", logs.Request { minute: 7 + number % 3, response: :completed(200_000) })
+  }
+
+  shapes = chart_of(trial, Policy { ..traffic.policy, required: [70] })
+  line = spots_in(shapes, "allowance")[0].y
+  band = spots_in(shapes, "band")
+  expect band[69].y < line < band[band.size - 70].y
+  expect spots_in(shapes, "marker unclear").last_items(2) == [band[69], band[band.size - 70]]
+}
+
+test "timeouts are drawn in their lane, off the scale" {
+  curve = spots_in(
+    chart_of(dealt([Batch { count: 950, ms: 100 }, Batch { count: 50, ms: none }])),
+    "shift",
+  )
+  expect curve.map(spot => spot.y < top + lane_height) == List.filled_by(99, at => at >= 95)
+}
+
+test "a fixed allowance is shown even with nothing else to draw" {
+  shapes = chart_of(steady(0, 100))
+  expect spots_in(shapes, "allowance").size == 2 and spots_in(shapes, "band").is_empty()
+}
