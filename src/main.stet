@@ -1,4 +1,4 @@
-// shiftplot CURRENT TRIAL
+// shiftplot CURRENT TRIAL [-o PLOT.svg]
 //
 // This is the only module that touches files or the terminal.
 import cli
@@ -9,6 +9,7 @@ import ./bands { Confidence, ResampleCount, Resampling }
 import ./comparison { Policy, Required }
 import ./logs { RequestLog }
 import ./matching { Mix }
+import ./picture
 import ./verdict { Verdict }
 import ./weights { Positive }
 import ./wording
@@ -19,6 +20,7 @@ import ./wording
 data Options {
   current: cli.File,
   trial: cli.File,
+  out: cli.File?,                         // save the SVG here, in place of printing it
   allow: Allowance = :relative(10),       // the allowed slowdown, such as 25ms or 5%
   required: Required = [50, 90, 95, 99],  // has to pass, in place of 50, 90, 95 and 99
   mix: Mix = :current,                    // the mix of request types to weight both to
@@ -32,6 +34,7 @@ data Options {
 Options is cli.Cli {
   current as "CURRENT",
   trial as "TRIAL",
+  out as "-o --out FILE",
   allow as "-a --allow SLOWDOWN",
   required as "-p --require PERCENTILE",
   mix as "--mix",
@@ -87,7 +90,16 @@ fn run(options: Options) -> Verdict {
     fail Failure { message: "CURRENT and TRIAL are the same file" }
   }
 
+  if options.out is some(out) {
+    for input in [options.current, options.trial] {
+      if io.is_same_file(out.path(), input.path()) {
+        fail Failure { message: "--out is one of the inputs" }
+      }
+    }
+  }
+
   result = comparison.compare(read_log(options.current), read_log(options.trial), policy)
+  io.save_or_print(options.out?.path(), add => add(picture.draw(result, policy)))
   io.print_error(wording.summary(result, policy))
   result.verdict
 }

@@ -17,6 +17,7 @@ fn with_tool(scene: fn()) {
     ("similar", csv_of(1000, 105)),
     ("slow", csv_of(1000, 150)),
     ("sliver", csv_of(100, 100)),
+    ("odd", csv_of(1000, 100) + "2027-01-08T09:00:00Z,<script>&õ,timeout\n"),
     ("broken", "time,type,ms\n2027-01-08T09:00:00Z,sign,-4\n"),
   ]
   scenarios.run(main, autostart: false, files: files.map(file => (file.0[..], file.1.bytes)), scene)
@@ -61,5 +62,35 @@ test "a mistake gives a message and no verdict" with scenarios {
     ] {
       expect code_of("current similar {option}") == 2
     }
+  })
+}
+
+test "the picture is printed or saved, and shows the verdict and the allowance" with scenarios {
+  with_tool(() => {
+    for (trial, shown) in [("similar", "PASS"), ("slow", "FAIL"), ("sliver", "KEEP WAITING")] {
+      arguments = "current {trial} --resamples 39 --allow 12.5ms --mix even"
+      printed = run_command(arguments).stdout
+      expect printed.starts_with("<svg ") and printed.ends_with("</svg>\n")
+      expect printed.contains(">{shown}<") and printed.contains(">allowed slowdown: 12.5ms<")
+      expect printed.contains("an even share")
+      expect run_command("{arguments} -o plot.svg").stdout == ""
+      expect scenarios.read_file("plot.svg") == printed
+    }
+  })
+}
+
+test "a type's name can't add markup to the picture" with scenarios {
+  with_tool(() => {
+    printed = run_command("current odd --resamples 39").stdout
+    expect printed.contains("&lt;script&gt;&amp;õ") and not printed.contains("<script")
+    expect printed.contains(">1,001 requests, 1 timeout, 10 minutes compared<")
+  })
+}
+
+test "a picture that can't be saved is an error, and never replaces an input" with scenarios {
+  with_tool(() => {
+    expect code_of("current similar -o missing/plot.svg") == 2
+    expect run_command("current similar -o similar") == refusal("--out is one of the inputs")
+    expect scenarios.read_file("similar") == csv_of(1000, 105)
   })
 }

@@ -20,7 +20,17 @@ expect_text() {
 
 python3 "$(dirname "$0")/../examples/make_logs.py" .
 
+expect_exit 0 "$PROGRAM" current.csv healthy.csv -o healthy.svg
+python3 -c 'import xml.dom.minidom; xml.dom.minidom.parse("healthy.svg")'
+expect_text healthy.svg '>PASS<'
+
+# The resamples run on several cores, and still have to repeat exactly.
 expect_exit 0 "$PROGRAM" current.csv healthy.csv
+cmp out healthy.svg
+
+# Another seed moves the band.
+expect_exit 0 "$PROGRAM" current.csv healthy.csv --seed 2
+[ "$(grep "class='band'" out)" != "$(grep "class='band'" healthy.svg)" ]
 
 expect_exit 1 "$PROGRAM" current.csv slow.csv
 expect_text err 'above the allowance at p99.'

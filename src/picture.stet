@@ -1,0 +1,130 @@
+// The whole SVG: the verdict, the chart, and the figures behind them.
+import markup
+import unicode
+import unicode/wrapping
+import ./chart
+import ./comparison { Comparison, Policy }
+import ./svg
+import ./verdict { Point }
+import ./wording
+
+const width = 960
+const left = 36.0
+const right = 924.0
+const line_height = 20.0
+
+// Each section measures y from its own top.
+data Section { shapes: List<Html>, height: F64 }
+
+pub fn draw(result: Comparison, policy: Policy) -> Text {
+  sections = [
+    heading(result, policy),
+    Section { shapes: chart.draw(result, policy), height: chart.height },
+    legend(policy),
+    figures(result.required_points),
+    footnotes(result, policy),
+  ]
+  var groups = List<Html>(), y = 24.0
+  for section in sections {
+    groups.push(svg.moved_down(y, section.shapes))
+    y += section.height + 12.0
+  }
+
+  height = y.to_fixed(0)
+  document: Html = """
+    <svg xmlns='http://www.w3.org/2000/svg' width='{width}' height='{height}' viewBox='0 0 {width} {height}' role='img'>
+    <title>Old and new response times: {wording.headline(result.verdict)}</title>
+    <desc>{wording.reasons(result, policy).join(" ")}</desc>
+    {style}{svg.rectangle("paper", 0.0, 0.0, F64(width), y)}{groups}</svg>
+
+    """
+  document.xml()
+}
+
+const style: Html = embed "style.html"
+
+fn heading(result: Comparison, policy: Policy) -> Section {
+  badge_width = 176.0
+  var shapes: List<Html> = [
+    svg.label("title", left, 24.0, "Response times: trial against current release"),
+    svg.rectangle("badge {result.verdict.name}", right - badge_width, 0.0, badge_width, 34.0),
+    svg.label("verdict middle", right - badge_width / 2.0, 23.0, wording.headline(result.verdict)),
+  ]
+  reasons = wording.reasons(result, policy).join("\n")
+  var y = 32.0
+  for line in wrapping.at_spaces(reasons, right - left, estimated_width) {
+    y += line_height
+    shapes.push(svg.label("reason", left, y, line))
+  }
+
+  Section { shapes, height: y + 8.0 }
+}
+
+// The viewer chooses the font, so this errs on the wide side.
+fn estimated_width(words: Str) -> F64 { 7.5 * F64(unicode.display_width(words)) }
+
+fn legend(policy: Policy) -> Section {
+  allowed = match policy.allowance {
+    :fixed(_) => "allowed slowdown: {policy.allowance}"
+    :relative(_) => "allowed slowdown: {policy.allowance} of the current time"
+  }
+
+  Section {
+    shapes: [
+      svg.horizontal("shift", 92.0, 120.0, 8.0),
+      svg.label("key", 128.0, 12.0, "shift"),
+      svg.rectangle("band", 186.0, 1.0, 28.0, 14.0),
+      svg.label("key", 222.0, 12.0, "{wording.percent_text(policy.resampling.confidence)}% band"),
+      svg.rectangle("undrawn", 326.0, 1.0, 28.0, 14.0),
+      svg.label("key", 362.0, 12.0, "under {policy.min_beyond} requests beyond"),
+      svg.horizontal("allowance", 556.0, 584.0, 8.0),
+      svg.label("key", 592.0, 12.0, allowed),
+    ],
+    height: 24.0,
+  }
+}
+
+// The first column's left edge, and then the others' right edges.
+const column_edges = [left, 210.0, 310.0, 410.0, 600.0, 710.0, 810.0, right]
+
+fn table_row(class: Str, y: F64, cells: [Text], last_class: Str) -> List<Html> {
+  var shapes = List.filled_by(cells.size, at => {
+    look = if at == cells.size - 1 { last_class } else { class }
+    svg.label(if at == 0 { "{look}" } else { "{look} end" }, column_edges[at], y, cells[at])
+  })
+
+  shapes.push(svg.horizontal("grid", left, right, y + 7.0))
+  shapes
+}
+
+fn figures(points: [Point]) -> Section {
+  var y = 12.0
+  var shapes = table_row("note", y, wording.column_titles, "note")
+  for point in points {
+    y += 24.0
+    shapes.append(table_row("cell", y, wording.table_row(point), "strong {point.finding().name}"))
+  }
+
+  Section { shapes, height: y + 8.0 }
+}
+
+fn footnotes(result: Comparison, policy: Policy) -> Section {
+  mix = match policy.mix {
+    :current => "the current release's mix of requests"
+    :even => "an even share for each type of request"
+  }
+
+  resamples = "{policy.resampling.count.with_commas()} resamples of whole minutes"
+  method =
+    "Both are weighted to {mix}. The band is from {resamples}, with seed {policy.resampling.seed}."
+  Section {
+    shapes: [
+      svg.label("strong", left, 14.0, "Current"),
+      svg.label("totals", left + 64.0, 14.0, wording.totals(result.current)),
+      svg.label("strong", left, 14.0 + line_height, "Trial"),
+      svg.label("totals", left + 64.0, 14.0 + line_height, wording.totals(result.trial)),
+      svg.label("note", left, 18.0 + 2.0 * line_height, method),
+    ],
+    height: 10.0 + 3.0 * line_height,
+  }
+}
