@@ -119,11 +119,12 @@ fn Frame.band(self, drawn: [Placed]) -> Html {
   svg.polygon("band", upper + lower.reversed())
 }
 
-// A relative allowance depends on the current release's time, so it ends where the readings do.
+// A relative allowance depends on the current release's time, so it ends where that's unknown.
 fn Frame.allowance_line(self, drawn: [Placed], allowed: Allowance) -> List<Html> {
+  timed = drawn.filter(placed => placed.reading.current is not :timeout)
   spots: List<Spot> = match allowed {
     :fixed(micros) => [left, right].map(x => Spot { x, y: @up.y(micros) })
-    :relative(_) => drawn.map(placed => Spot { x: placed.x, y: @up.y(placed.reading.allowed) })
+    :relative(_) => timed.map(placed => Spot { x: placed.x, y: @up.y(placed.reading.allowed) })
   }
 
   ends = spots.last_items(1) + spots.first_items(1)

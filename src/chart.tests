@@ -70,3 +70,10 @@ test "a fixed allowance is shown even with nothing else to draw" {
   shapes = chart_of(steady(0, 100))
   expect spots_in(shapes, "allowance").size == 2 and spots_in(shapes, "band").is_empty()
 }
+
+test "the curve and a relative allowance stop where both releases time out" {
+  log = dealt([Batch { count: 950, ms: 100 }, Batch { count: 50, ms: none }])
+  policy = Policy { ..traffic.policy, allowance: :relative(10) }
+  shapes = draw(comparison.compare(log, log, policy), policy)
+  expect spots_in(shapes, each("shift", "allowance")).size == 95
+}
