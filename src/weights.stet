@@ -76,11 +76,16 @@ pub inline fn Tally.has_reached(self, percentile: Percentile) -> Bool {
 }
 
 fn Tally.has_exactly_reached(self, percentile: Percentile) -> Bool {
-  var numerator = Integer.from_int(0), denominator = Integer.from_int(1)
+  // Strata of one size share a denominator, which keeps the fraction short when there are many.
+  var counted_by_size = Map<Int, i128>()
   for at, stratum in @strata {
-    added = denominator.mul_int(stratum.share).mul_int(@counted[at])
-    numerator = numerator.mul_int(stratum.requests).add(added)
-    denominator = denominator.mul_int(stratum.requests)
+    counted_by_size.get_or_insert(stratum.requests, 0) += i128(stratum.share) * @counted[at]
+  }
+
+  var numerator = Integer.from_int(0), denominator = Integer.from_int(1)
+  for size, counted in counted_by_size {
+    numerator = numerator.mul_int(size).add(denominator.mul(Integer.from_i128(counted)))
+    denominator = denominator.mul_int(size)
   }
 
   needed = denominator.mul_int(@strata.sum(stratum => stratum.share)).mul_int(percentile.units)

@@ -1,0 +1,16 @@
+#!/bin/sh
+# Runs the built program, $PROGRAM, on large logs. It starts in an empty folder.
+set -eu
+
+# A whole day, with about two million requests.
+python3 "$(dirname "$0")/../examples/make_logs.py" . 1440 1400
+"$PROGRAM" current.csv healthy.csv -o day.svg
+grep -q ">2,016,000 requests, $(grep -c timeout current.csv) timeouts, 1,440 minutes" day.svg
+
+# Every request has a type of its own, so most percentiles land on an exact tie of weights.
+awk 'NR == 1 { print } NR > 1 && NR % 1008 == 1 { $2 = "t" NR; print }' FS=, OFS=, current.csv > types.csv
+cp types.csv same.csv
+code=0
+"$PROGRAM" types.csv same.csv -o types.svg || code=$?
+[ "$code" = 3 ]
+grep -q '>2,000 requests' types.svg
