@@ -86,3 +86,31 @@ test "the order of the rows makes no difference" (current: List<Row>, trial: Lis
   expect compare(log_of(shuffled_current), log_of(shuffled_trial), policy)
     == compare(log_of(current), log_of(trial), policy)
 }
+
+// Half an hour of requests that take `base_ms` and up to 100 ms more, and each minute's own delay.
+fn noisy_log(edit generator: random.Rng, base_ms: Int) -> RequestLog {
+  var log = RequestLog {}
+  for minute in 0..30 {
+    delay = generator.below(40_000)
+    for _ in 0..20 {
+      micros = base_ms * 1000 + delay + generator.below(100_000)
+      log.add("sign", logs.Request { minute, response: :completed(micros) })
+    }
+  }
+
+  log
+}
+
+// Each edge of a 95% band should be wrong in about 2.5% of trials.
+test "a trial that's exactly at the allowance seldom gets a pass or a fail" {
+  set_time_limit(120s)
+  policy = Policy { ..traffic.policy, required: [50] }
+  var generator = random.new(1), verdicts = List<Verdict>()
+  for _ in 0..400 {
+    current = noisy_log(edit generator, 100)
+    verdicts.push(compare(current, noisy_log(edit generator, 120), policy).verdict)
+  }
+
+  expect 4 <= verdicts.count(outcome => outcome is :passed) <= 20
+  expect 4 <= verdicts.count(outcome => outcome is :failed) <= 20
+}
