@@ -11,10 +11,32 @@ pub type Slowdown = Percent where 0 <= it <= 100_000
 pub type Allowance = fixed(Micros) | relative(Slowdown)
 
 pub fn Allowance.micros_over(self, current: Response) -> Int {
+  claim @comes_to(result, current)
+
   match (self, current) {
     (:fixed(micros), _) => micros
     (:relative(percent), :completed(micros)) => Int(i128(micros) * percent.units / whole)
     (:relative(_), :timeout) => 0  // There's no time to take a percentage of.
+  }
+}
+
+// Whether `allowed` is the most whole microseconds that this allowance adds to a current response.
+pub spec fn Allowance.comes_to(self, allowed: Int, current: Response) -> Bool {
+  match (self, current) {
+    (:fixed(micros), _) => allowed == micros
+    (:relative(percent), :completed(before)) =>
+      allowed * 100_000 <= before * percent.units < (allowed + 1) * 100_000
+    (:relative(_), :timeout) => allowed == 0
+  }
+}
+
+// Whether a user who got `trial` in place of `current` was answered, and no later than is allowed.
+pub spec fn Allowance.covers(self, current: Response, trial: Response) -> Bool {
+  :completed(after) = trial else return false
+  :completed(before) = current else return true
+  match self {
+    :fixed(micros) => after <= before + micros
+    :relative(percent) => after * 100_000 <= before * (100_000 + percent.units)
   }
 }
 

@@ -35,18 +35,23 @@ pub data Comparison {
 pub fn compare(current_log: RequestLog, trial_log: RequestLog, policy: Policy) -> Comparison {
   // A percentile is drawn exactly when both releases have enough requests beyond it.
   claim every point in result.points { is_drawn_if_supported(point, policy) }
+  claim every point in result.points { is_judged_by(point, policy.allowance) }
 
   claim if result.verdict is :passed {
     every percentile in policy.required {
       any point in result.points {
-        point.percentile == percentile and is_wholly_within(point) and does_no_harm(point)
+        point.percentile == percentile
+          and is_wholly_within(point)
+          and does_no_harm(point, policy.allowance)
       }
     }
   }
 
   claim if result.verdict is :failed {
     any point in result.points {
-      policy.required.has(point.percentile) and is_wholly_above(point)
+      policy.required.has(point.percentile)
+        and is_wholly_above(point)
+        and not does_no_harm(point, policy.allowance)
     }
   }
 
@@ -72,12 +77,16 @@ spec fn is_drawn_if_supported(point: Point, policy: Policy) -> Bool {
     == (point.current_beyond >= policy.min_beyond and point.trial_beyond >= policy.min_beyond)
 }
 
+// The allowed time is what was asked for, and a percentage is of the current release's time.
+spec fn is_judged_by(point: Point, asked: Allowance) -> Bool {
+  reading = point.reading else return true
+  asked.comes_to(reading.allowed, reading.current)
+}
+
 // Whatever the band says, the trial's users didn't time out here, or wait longer than is allowed.
-spec fn does_no_harm(point: Point) -> Bool {
+spec fn does_no_harm(point: Point, asked: Allowance) -> Bool {
   reading = point.reading else return false
-  :completed(after) = reading.trial else return false
-  :completed(before) = reading.current else return true
-  after <= before + reading.allowed
+  asked.covers(reading.current, reading.trial)
 }
 
 fn describe(log: RequestLog, sample: Sample, unmatched_types: [Text]) -> Release {
@@ -96,8 +105,13 @@ fn point_at(points: [Point], percentile: Percentile) -> Point {
 
 fn measure(matched: Matched, policy: Policy) -> List<Point> {
   claim every point in result { is_drawn_if_supported(point, policy) }
+  claim every point in result { is_judged_by(point, policy.allowance) }
   claim every point in result {
-    if is_wholly_within(point) { does_no_harm(point) }
+    if is_wholly_within(point) { does_no_harm(point, policy.allowance) }
+  }
+
+  claim every point in result {
+    if is_wholly_above(point) { not does_no_harm(point, policy.allowance) }
   }
 
   wanted = percentiles.plotted(policy.required)

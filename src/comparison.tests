@@ -11,6 +11,17 @@ test "a trial passes up to the allowance, and fails past it" {
   expect verdict_on(steady(1000, 121)) == :failed
 }
 
+test "a percentage is of the current release's time, and not of the trial's" {
+  policy = Policy { ..traffic.policy, allowance: :relative(10) }
+
+  // 11 ms is within 10% of 111 ms.
+  for (ms, outcome) in [(50, Verdict.passed), (110, Verdict.passed), (111, Verdict.failed)] {
+    result = compare(steady(1000, 100), steady(1000, ms), policy)
+    expect result.verdict == outcome
+    expect result.required_points.all(point => point.reading?.allowed == 10_000)
+  }
+}
+
 test "a slow tail fails, though the average is better" {
   expect verdict_on(dealt([Batch { count: 980, ms: 50 }, Batch { count: 20, ms: 900 }])) == :failed
 }
