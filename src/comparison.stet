@@ -33,6 +33,12 @@ pub data Comparison {
 }
 
 pub fn compare(current_log: RequestLog, trial_log: RequestLog, policy: Policy) -> Comparison {
+  // Each release's totals are of its own whole log, even the types that can't be compared.
+  claim result.current.requests == current_log.requests()
+  claim result.current.timeouts == current_log.timeouts()
+  claim result.trial.requests == trial_log.requests()
+  claim result.trial.timeouts == trial_log.timeouts()
+
   // A percentile is drawn exactly when both releases have enough requests beyond it.
   claim every point in result.points { is_drawn_if_supported(point, policy) }
   claim every point in result.points { is_judged_by(point, policy.allowance) }

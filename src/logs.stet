@@ -1,20 +1,38 @@
 // Reads one release's requests from CSV, a line at a time.
 import csv
 import time
-import ./response { Response }
+import ./response { Response, says_timeout }
 
 // `minute` counts from the start of 1970, in UTC.
 pub data Request { minute: Int, response: Response }
 
 pub data RequestLog { by_type: Map<Text, List<Request>> = Map() }
 
+pub spec fn RequestLog.of_type(self, name: Str) -> [Request] { @by_type.get(name) else [] }
+
+pub spec fn RequestLog.requests(self) -> Int { @by_type.values().sum(requests => requests.size) }
+
+pub spec fn RequestLog.timeouts(self) -> Int {
+  @by_type.values().sum(requests => requests.count(request => request.response is :timeout))
+}
+
 pub fn RequestLog.add(edit self, type_name: Str, request: Request) {
+  claim @of_type(type_name) == (old self).of_type(type_name) + [request]
+  claim @requests() == (old self).requests() + 1
+  claim @timeouts() == (old self).timeouts() + if request.response is :timeout { 1 } else { 0 }
+
   @by_type.get_or_insert(type_name, []).push(request)
 }
 
-pub fn RequestLog.request_count(self) -> Int { @by_type.map((_, requests) => requests.size).sum() }
+pub fn RequestLog.request_count(self) -> Int {
+  claim result == @requests()
+
+  @by_type.map((_, requests) => requests.size).sum()
+}
 
 pub fn RequestLog.timeout_count(self) -> Int {
+  claim result == @timeouts()
+
   @by_type.map((_, requests) => requests.count(request => request.response is :timeout)).sum()
 }
 
@@ -38,6 +56,14 @@ pub fn Reader.new() -> Reader { Reader { rows: csv.named_line_reader(',') } }
 
 // A bad row is never skipped, since it might be the slow request that matters.
 pub fn Reader.add_line(edit self, line: [u8]) {
+  claim if succeeds {
+    if csv.LineReader.add_line returned :row {
+      has_counted(old @log, @log, cell(@rows, "ms"))
+    } else {
+      identical(@log, old @log) and csv.LineReader.add_line returned :need_input
+    }
+  }
+
   had_header = not @rows.names.is_empty()
   match @rows.add_line(line) {
     :row => add_row(edit @log, @rows) catch problem {
@@ -48,7 +74,15 @@ pub fn Reader.add_line(edit self, line: [u8]) {
   }
 }
 
+// There's one more request, and one more timeout exactly if the row's `ms` says so.
+spec fn has_counted(before: RequestLog, after: RequestLog, ms: Str) -> Bool {
+  after.requests() == before.requests() + 1
+    and after.timeouts() == before.timeouts() + if says_timeout(ms) { 1 } else { 0 }
+}
+
 pub fn Reader.finish(take self) -> RequestLog {
+  claim if succeeds { identical(result, old @log) }
+
   if @rows.end() is :invalid(kind) {
     fail InvalidLine { line: @rows.error_line(), problem: :not_csv(kind) }
   }

@@ -8,11 +8,16 @@ pub type Response = completed(Micros) | timeout
 
 // Reads the word "timeout", or a number of milliseconds, which is rounded to a microsecond.
 pub fn parse(text: Str) -> Response? {
+  // A timeout is never refused or given a time, and no time is taken for a timeout.
+  claim (result == :timeout) == says_timeout(text)
+
   if text.equals_no_case_ascii("timeout") { return :timeout }
   milliseconds = try text.to_float()
   if milliseconds < 0.0 { return none }
   :completed(try (milliseconds * 1000.0).round().to_int(0, max_micros))
 }
+
+pub spec fn says_timeout(text: Str) -> Bool { text.equals_no_case_ascii("timeout") }
 
 // A key that sorts responses from the fastest to the slowest. It isn't a time.
 pub fn Response.rank(self) -> Int {
@@ -23,6 +28,7 @@ pub fn Response.rank(self) -> Int {
 }
 
 claim every micros: Micros { Response.completed(micros).rank() < Response.timeout.rank() }
+claim every micros: Micros { Response.completed(micros).rank() == micros }
 
 pub type Difference = Int where -max_micros <= it <= max_micros
 
