@@ -48,7 +48,7 @@ test "a band matches the model's, which copies out whole minutes" (
 
 // Twenty minutes of fifty requests, which take 1 µs in a good minute and 9 µs in a bad one.
 fn log_with_bad_minutes(bad_minutes: Int) -> logs.RequestLog {
-  var log = logs.RequestLog {}
+  var log = logs.RequestLog()
   for number in 0..1000 {
     minute = number % 20
     micros = if minute < bad_minutes { 9 } else { 1 }

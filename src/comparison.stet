@@ -5,7 +5,7 @@ import ./logs { RequestLog }
 import ./matching { Matched, Mix }
 import ./percentiles { Percentile }
 import ./response { Response }
-import ./samples { Bounds, Sample }
+import ./samples { Bounds, Sample, is_count_beyond }
 import ./verdict { Point, Reading, Verdict, is_wholly_above, is_wholly_within }
 import ./weights { Positive }
 
@@ -38,6 +38,13 @@ pub fn compare(current_log: RequestLog, trial_log: RequestLog, policy: Policy) -
   claim result.current.timeouts == current_log.timeouts()
   claim result.trial.requests == trial_log.requests()
   claim result.trial.timeouts == trial_log.timeouts()
+
+  // Each release's counts come from its own log, and both are weighted to the same mix.
+  spec types = matching.shared_types(current_log, trial_log, policy.mix)
+  claim every point in result.points {
+    is_count_beyond(point.current_beyond, current_log, types, point.percentile)
+      and is_count_beyond(point.trial_beyond, trial_log, types, point.percentile)
+  }
 
   // A percentile is drawn exactly when both releases have enough requests beyond it.
   claim every point in result.points { is_drawn_if_supported(point, policy) }
@@ -110,6 +117,11 @@ fn point_at(points: [Point], percentile: Percentile) -> Point {
 }
 
 fn measure(matched: Matched, policy: Policy) -> List<Point> {
+  claim every point in result {
+    point.current_beyond == matched.current.count_beyond(point.percentile)
+      and point.trial_beyond == matched.trial.count_beyond(point.percentile)
+  }
+
   claim every point in result { is_drawn_if_supported(point, policy) }
   claim every point in result { is_judged_by(point, policy.allowance) }
   claim every point in result {

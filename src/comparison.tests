@@ -33,6 +33,13 @@ test "one request too few leaves p99 undrawn, and prevents a pass" {
   expect compare(steady(999, 100), steady(5000, 100), traffic.policy).verdict == :keep_waiting
 }
 
+test "each release has its own count beyond, which a scarce type lowers" {
+  // The trial has 50 requests of the type that's half of the current release's mix.
+  result = compare(two_types(1000, 1000, 500), two_types(3000, 50, 500), traffic.policy)
+  expect result.required_points.map(point => (point.current_beyond, point.trial_beyond))
+    == [(1000, 50), (20, 1)]
+}
+
 test "p99 is a timeout once more than 1% of requests are" {
   for (timeouts, p99) in [(10, Response.completed(100_000)), (11, Response.timeout)] {
     trial = dealt([Batch { count: 1000 - timeouts, ms: 100 }, Batch { count: timeouts, ms: none }])
@@ -100,7 +107,7 @@ test "the order of the rows makes no difference" (current: List<Row>, trial: Lis
 
 // Half an hour of requests that take `base_ms` and up to 100 ms more, and each minute's own delay.
 fn noisy_log(edit generator: random.Rng, base_ms: Int) -> RequestLog {
-  var log = RequestLog {}
+  var log = RequestLog()
   for minute in 0..30 {
     delay = generator.below(40_000)
     for _ in 0..20 {

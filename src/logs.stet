@@ -6,7 +6,14 @@ import ./response { Response, says_timeout }
 // `minute` counts from the start of 1970, in UTC.
 pub data Request { minute: Int, response: Response }
 
-pub data RequestLog { by_type: Map<Text, List<Request>> = Map() }
+pub type RequestLog { pub readonly by_type: Map<Text, List<Request>> }
+  claim every _, requests in @by_type { not requests.is_empty() }
+
+pub fn RequestLog.new() -> RequestLog {
+  claim result.requests() == 0 and result.timeouts() == 0
+
+  RequestLog { by_type: Map() }
+}
 
 pub spec fn RequestLog.of_type(self, name: Str) -> [Request] { @by_type.get(name) else [] }
 
@@ -50,7 +57,7 @@ pub fn Problem.message(self) -> Text {
 
 pub data InvalidLine { line: Int, problem: Problem }
 
-pub unique type Reader { rows: csv.LineReader, log: RequestLog = RequestLog {} }
+pub unique type Reader { rows: csv.LineReader, log: RequestLog = RequestLog() }
 
 pub fn Reader.new() -> Reader { Reader { rows: csv.named_line_reader(',') } }
 

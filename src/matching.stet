@@ -25,7 +25,14 @@ pub fn match_mix(current: RequestLog, trial: RequestLog, mix: Mix) -> Matched {
   }
 }
 
-fn shared_types(current: RequestLog, trial: RequestLog, mix: Mix) -> List<SharedType> {
+// The types that are compared, and the one mix of them that both releases are weighted to.
+pub fn shared_types(current: RequestLog, trial: RequestLog, mix: Mix) -> List<SharedType> {
+  claim result.map(each => each.name)
+    == current.by_type.keys().filter(name => trial.by_type.has(name))
+  claim every each in result {
+    each.share == if mix is :even { 1 } else { current.of_type(each.name).size }
+  }
+
   current.by_type.filter_map((name, requests) => {
     if not trial.by_type.has(name) { return none }
     SharedType {

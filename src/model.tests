@@ -17,7 +17,7 @@ pub fn response_of(micros: Time?) -> Response {
 }
 
 pub fn log_of(rows: [Row]) -> RequestLog {
-  var log = RequestLog {}
+  var log = RequestLog()
   for row in rows {
     log.add(row.kind.name, Request { minute: row.minute, response: response_of(row.micros) })
   }

@@ -17,7 +17,7 @@ pub data Batch { name: Text = "sign", count: Int, ms: Int? }
 
 // Deals each batch's requests out over the minutes in turn.
 pub fn dealt(batches: [Batch], minutes: Int = 10) -> RequestLog {
-  var log = RequestLog {}
+  var log = RequestLog()
   for batch in batches {
     for number in 0..batch.count {
       log.add(batch.name, Request {
