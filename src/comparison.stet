@@ -5,7 +5,7 @@ import ./logs { RequestLog }
 import ./matching { Matched, Mix }
 import ./percentiles { Percentile }
 import ./response { Response }
-import ./samples { Bounds, Sample, is_count_beyond }
+import ./samples { Bounds, is_count_beyond }
 import ./verdict { Point, Reading, Verdict, is_wholly_above, is_wholly_within }
 import ./weights { Positive }
 
@@ -41,6 +41,8 @@ pub fn compare(current_log: RequestLog, trial_log: RequestLog, policy: Policy) -
 
   // Each release's counts come from its own log, and both are weighted to the same mix.
   spec types = matching.shared_types(current_log, trial_log, policy.mix)
+  claim result.current.minutes == matching.minutes_of(current_log, types).size
+  claim result.trial.minutes == matching.minutes_of(trial_log, types).size
   claim every point in result.points {
     is_count_beyond(point.current_beyond, current_log, types, point.percentile)
       and is_count_beyond(point.trial_beyond, trial_log, types, point.percentile)
@@ -72,17 +74,43 @@ pub fn compare(current_log: RequestLog, trial_log: RequestLog, policy: Policy) -
     result.current.minutes >= policy.min_minutes and result.trial.minutes >= policy.min_minutes
   }
 
+  // A type that only one release has is named, and prevents a pass.
+  claim every name: Text {
+    result.current.unmatched_types.has(name)
+        == (current_log.by_type.has(name) and not trial_log.by_type.has(name))
+      and result.trial.unmatched_types.has(name)
+        == (trial_log.by_type.has(name) and not current_log.by_type.has(name))
+  }
+
+  // The table has the required points of the plot, and they settle the verdict whenever they can.
+  spec has_enough_minutes = min(result.current.minutes, result.trial.minutes) >= policy.min_minutes
+  claim result.required_points.map(point => point.percentile) == policy.required
+  claim every point in result.required_points { result.points.has(point) }
+  claim (result.verdict is :passed)
+    == (has_enough_minutes
+      and have_same_types(current_log, trial_log)
+      and result.required_points.all(point => is_wholly_within(point)))
+  claim (result.verdict is :failed)
+    == (has_enough_minutes and result.required_points.any(point => is_wholly_above(point)))
+
   matched = matching.match_mix(current_log, trial_log, policy.mix)
-  current = describe(current_log, matched.current, matched.only_in_current)
-  trial = describe(trial_log, matched.trial, matched.only_in_trial)
+  current = describe(current_log, matched.current_minute_count, matched.only_in_current)
+  trial = describe(trial_log, matched.trial_minute_count, matched.only_in_trial)
+  has_same_types = current.unmatched_types.is_empty() and trial.unmatched_types.is_empty()
+  prove has_same_types == have_same_types(current_log, trial_log)
   points = measure(matched, policy)
   required_points = policy.required.map(percentile => point_at(points, percentile))
   decision = verdict.decide(
     required_points,
     has_enough_minutes: min(current.minutes, trial.minutes) >= policy.min_minutes,
-    has_same_types: current.unmatched_types.is_empty() and trial.unmatched_types.is_empty(),
+    has_same_types,
   )
   Comparison { current, trial, points, required_points, verdict: decision }
+}
+
+spec fn have_same_types(current: RequestLog, trial: RequestLog) -> Bool {
+  (every name, _ in current.by_type { trial.by_type.has(name) })
+    and every name, _ in trial.by_type { current.by_type.has(name) }
 }
 
 spec fn is_drawn_if_supported(point: Point, policy: Policy) -> Bool {
@@ -102,13 +130,8 @@ spec fn does_no_harm(point: Point, asked: Allowance) -> Bool {
   asked.covers(reading.current, reading.trial)
 }
 
-fn describe(log: RequestLog, sample: Sample, unmatched_types: [Text]) -> Release {
-  Release {
-    requests: log.request_count(),
-    timeouts: log.timeout_count(),
-    minutes: sample.minute_count(),
-    unmatched_types,
-  }
+fn describe(log: RequestLog, minutes: Int, unmatched_types: [Text]) -> Release {
+  Release { requests: log.request_count(), timeouts: log.timeout_count(), minutes, unmatched_types }
 }
 
 fn point_at(points: [Point], percentile: Percentile) -> Point {

@@ -85,6 +85,13 @@ test "too few minutes give neither a pass nor a fail" {
     == :keep_waiting
 }
 
+test "the current release needs its minutes too" {
+  current = dealt([Batch { count: 1000, ms: 100 }], minutes: 9)
+  result = compare(current, steady(1000, each(100, 900)), traffic.policy)
+  expect (result.current.minutes, result.trial.minutes) == (9, 10)
+  expect result.verdict == :keep_waiting
+}
+
 test "with no requests, nothing is drawn" {
   result = compare(steady(each(0, 1000), 100), steady(0, 100), traffic.policy)
   expect result.verdict == :keep_waiting

@@ -9,17 +9,22 @@ pub data Matched {
   current: Sample,
   trial: Sample,
   minute_count: Size,  // of minutes in which either sample has a request
+  current_minute_count: Size,
+  trial_minute_count: Size,
   only_in_current: List<Text>,
   only_in_trial: List<Text>,
 }
 
 pub fn match_mix(current: RequestLog, trial: RequestLog, mix: Mix) -> Matched {
   types = shared_types(current, trial, mix)
-  minutes = minutes_of(current, types).union(minutes_of(trial, types)).keys().sorted()
+  (current_minutes, trial_minutes) = (minutes_of(current, types), minutes_of(trial, types))
+  minutes = current_minutes.union(trial_minutes).keys().sorted()
   Matched {
     current: Sample(current, types, minutes),
     trial: Sample(trial, types, minutes),
     minute_count: minutes.size,
+    current_minute_count: current_minutes.size,
+    trial_minute_count: trial_minutes.size,
     only_in_current: types_missing_from(trial, current),
     only_in_trial: types_missing_from(current, trial),
   }
@@ -46,10 +51,21 @@ pub fn shared_types(current: RequestLog, trial: RequestLog, mix: Mix) -> List<Sh
 }
 
 fn types_missing_from(log: RequestLog, other: RequestLog) -> List<Text> {
+  claim every name: Text {
+    result.has(name) == (other.by_type.has(name) and not log.by_type.has(name))
+  }
+
+  claim result.is_empty() == every name, _ in other.by_type { log.by_type.has(name) }
+
   other.by_type.keys().filter(name => not log.by_type.has(name)).sorted()
 }
 
-fn minutes_of(log: RequestLog, types: [SharedType]) -> Set<Int> {
+pub fn minutes_of(log: RequestLog, types: [SharedType]) -> Set<Int> {
+  claim every minute: Int {
+    result.has(minute)
+      == types.any(each => log.of_type(each.name).any(request => request.minute == minute))
+  }
+
   var minutes = Set<Int>()
   for request_type in types {
     requests = log.by_type.get(request_type.name) else panic("both releases have a shared type")

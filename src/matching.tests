@@ -54,5 +54,5 @@ test "a type that only one release has is named, and its minutes aren't counted"
   )
   expect matched.only_in_current == ["status"]
   expect matched.only_in_trial == ["log_in"]
-  expect (matched.current.minute_count(), matched.trial.minute_count()) == (2, 1)
+  expect (matched.current_minute_count, matched.trial_minute_count) == (2, 1)
 }

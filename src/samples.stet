@@ -94,10 +94,6 @@ pub fn Sample.new(log: RequestLog, types: [SharedType], minutes: [Int]) -> Sampl
   }
 }
 
-pub fn Sample.minute_count(self) -> Size {
-  Set.of(@group_sizes.map((group, _) => group.minute)).size
-}
-
 pub fn Sample.count_beyond(self, percentile: Percentile) -> Int {
   claim every log: RequestLog, types: [SharedType] {
     if @is_of(log, types) { is_count_beyond(result, log, types, percentile) }
