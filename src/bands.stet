@@ -63,6 +63,10 @@ fn central_band(resamples: [Band], resampling: Resampling) -> Band {
   claim 2 * whole * resamples.count(each => each.high.rank() > result.high.rank()) <= allowed
   claim 2 * whole * resamples.count(each => each.low.rank() < result.low.rank()) <= allowed
 
+  // Nor is it needlessly wide: to within one resample, 2.5% of them are at each edge or past it.
+  claim 2 * whole * (resamples.count(each => each.high.rank() >= result.high.rank()) + 1) > allowed
+  claim 2 * whole * (resamples.count(each => each.low.rank() <= result.low.rank()) + 1) > allowed
+
   place = edge_place(resampling.count, resampling.confidence)
   by_low = resamples.sorted_by(each => each.low.rank())
   by_high = resamples.sorted_by(each => each.high.rank())

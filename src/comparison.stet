@@ -51,6 +51,7 @@ pub fn compare(current_log: RequestLog, trial_log: RequestLog, policy: Policy) -
   // A percentile is drawn exactly when both releases have enough requests beyond it.
   claim every point in result.points { is_drawn_if_supported(point, policy) }
   claim every point in result.points { is_judged_by(point, policy.allowance) }
+  claim every point in result.points { has_shift_in_band(point) }
 
   claim if result.verdict is :passed {
     every percentile in policy.required {
@@ -124,6 +125,15 @@ spec fn is_judged_by(point: Point, asked: Allowance) -> Bool {
   asked.comes_to(reading.allowed, reading.current)
 }
 
+// Where both releases time out, the shift could be anything, and the band says so.
+spec fn has_shift_in_band(point: Point) -> Bool {
+  reading = point.reading else return true
+  match reading.shift() {
+    some(shift) => reading.band.low.rank() <= shift.rank() <= reading.band.high.rank()
+    none => reading.band.low is :endlessly_faster and reading.band.high is :endlessly_slower
+  }
+}
+
 // Whatever the band says, the trial's users didn't time out here, or wait longer than is allowed.
 spec fn does_no_harm(point: Point, asked: Allowance) -> Bool {
   reading = point.reading else return false
@@ -147,6 +157,7 @@ fn measure(matched: Matched, policy: Policy) -> List<Point> {
 
   claim every point in result { is_drawn_if_supported(point, policy) }
   claim every point in result { is_judged_by(point, policy.allowance) }
+  claim every point in result { has_shift_in_band(point) }
   claim every point in result {
     if is_wholly_within(point) { does_no_harm(point, policy.allowance) }
   }

@@ -52,6 +52,7 @@ pub fn shift(current: Response, trial: Response) -> Shift? {
   }
 
   claim if current is :completed(_) and trial is :timeout { result == :endlessly_slower }
+  claim if current is :timeout and trial is :completed(_) { result == :endlessly_faster }
   claim (result is none) == (current is :timeout and trial is :timeout)
 
   match (current, trial) {
