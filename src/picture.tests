@@ -1,0 +1,132 @@
+import ./bands { Resampling }
+import ./logs { RequestLog }
+import ./percentiles
+import ./traffic { Batch, dealt, steady }
+
+// Reads a section's labels as a viewer would: from the top down, and each line from the left.
+fn lines_of(section: Str) -> List<Text> {
+  labels = section.lines().filter(line => line.starts_with("<text ")).map(line => {
+    [_, _, _, x, _, y, ..] = line.split('\'').list() else panic("a label has a class, x and y")
+    (pixels(y), pixels(x), between(line, ">", "</text>").replace("&#39;", "'"))
+  })
+
+  in_order = labels.sorted_by(label => (label.0, label.1))
+  in_order.chunks_by(label => label.0).map(line => line.map(label => label.2).join(" | "))
+}
+
+fn pixels(number: Str) -> F64 { number.to_float() else panic("not a number") }
+
+fn between(text: Str, start: Str, end: Str) -> Text {
+  (text.cut_text(start).1 else panic("the start is missing")).cut_text(end).0
+}
+
+data Page { heading: Text, legend: Text, figures: Text, footnotes: Text }
+
+fn page_of(current: RequestLog, trial: RequestLog, policy: Policy = traffic.policy) -> Page {
+  picture = draw(comparison.compare(current, trial, policy), policy)
+  [_, top, _, key, rows, bottom] = picture.split_text("<g ").list() else panic("five sections")
+  Page { heading: top, legend: key, figures: rows, footnotes: bottom }
+}
+
+test "each release's totals are beside its name" {
+  current = dealt([Batch { count: 2000, ms: 100 }, Batch { count: 3, ms: none }], minutes: 12)
+  trial = dealt([Batch { count: 1000, ms: 100 }, Batch { name: "new", count: 7, ms: none }])
+  expect lines_of(page_of(current, trial).footnotes).first_items(2) == [
+    "Current | 2,003 requests, 3 timeouts, 12 minutes compared",
+    "Trial | 1,007 requests, 7 timeouts, 10 minutes compared",
+  ]
+}
+
+test "the table has a row for each required percentile, under the right titles" {
+  // Three of the trial's ten minutes are slow, and each has some timeouts.
+  var trial = RequestLog()
+  for number in 0..1000 {
+    minute = number % 10
+    micros = if minute < 7 { 105_000 } else { 200_000 }
+    trial.add("sign", logs.Request {
+      minute,
+      response: if number < 50 { :timeout } else { :completed(micros) },
+    })
+  }
+
+  page =
+    page_of(steady(20_000, 100), trial, Policy { ..traffic.policy, required: [10, 70, 99, 99.9] })
+  expect lines_of(page.figures) == [
+    "required | current ms | trial ms | shift | band | allowed | beyond | finding",
+    "p10 | 100 | 105 | +5 | +5 to +5 | +20 | 900 | within",
+    "p70 | 100 | 200 | +100 | +5 to +100 | +20 | 300 | unclear",
+    "p99 | 100 | timeout | +∞ | +∞ to +∞ | +20 | 10 | too slow",
+    "p99.9 | - | - | - | - | - | 1 | too few",
+  ]
+}
+
+test "the table gives the current release's timeouts no time, and the lower count beyond" {
+  trial = dealt([Batch { count: 4000, ms: 100 }, Batch { count: 1000, ms: none }])
+  expect lines_of(page_of(steady(1000, none), trial).figures)[1..] == [
+    "p50 | timeout | 100 | -∞ | -∞ to -∞ | +20 | 500 | within",
+    "p99 | timeout | timeout | unknown | -∞ to +∞ | +20 | 10 | unclear",
+  ]
+}
+
+test "the heading has the verdict, in its color, and every reason for it" {
+  cases: List<(RequestLog, Str, Str, List<Text>)> = [
+    (
+      steady(1000, 100),
+      "PASS",
+      "passed",
+      ["The whole band is within the allowance at every required percentile."],
+    ),
+    (
+      steady(500, 100),
+      "KEEP WAITING",
+      "keep_waiting",
+      ["Too few requests lie beyond p99: each release needs 10."],
+    ),
+    (
+      steady(500, 200),
+      "FAIL",
+      "failed",
+      [
+        "The whole band is above the allowance at p50.",
+        "Too few requests lie beyond p99: each release needs 10.",
+      ],
+    ),
+  ]
+  for (trial, headline, class, reasons) in cases {
+    top = page_of(steady(1000, 100), trial).heading
+    lines = lines_of(top)
+    expect lines[0] == headline and lines[2..] == reasons
+    expect top.contains("class='badge {class}'")
+  }
+}
+
+test "the legend and the footnote give the policy" {
+  policy = Policy {
+    ..traffic.policy,
+    allowance: :relative(7.5),
+    min_beyond: 4,
+    resampling: Resampling { seed: 8, count: 49, confidence: 90 },
+  }
+
+  page = page_of(steady(100, 100), steady(100, 100), policy)
+  expect lines_of(page.legend)
+    == ["shift | 90% band | under 4 requests beyond | allowed slowdown: 7.5% of the current time"]
+  expect lines_of(page.footnotes)[2]
+    == "Both are weighted to the current release's mix of requests. "
+      + "The band is from 49 resamples of whole minutes, with seed 8."
+}
+
+test "the page grows with its table, so that no section is covered or cut off" {
+  policy = Policy { ..traffic.policy, required: percentiles.plotted([]).first_items(each(1, 108)) }
+  picture = draw(comparison.compare(steady(100, 100), steady(100, 200), policy), policy)
+  var lowest = 0.0
+  for section in picture.split_text("<g ").list()[1..] {
+    top = pixels(between(section, "translate(0 ", ")"))
+    expect top >= lowest
+    for line in section.lines().filter(line => line.starts_with("<text ")) {
+      lowest = max(lowest, top + pixels(between(line, " y='", "'")))
+    }
+  }
+
+  expect lowest < pixels(between(picture, "viewBox='0 0 960 ", "'"))
+}
