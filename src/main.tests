@@ -45,6 +45,74 @@ test "the options set the policy" with scenarios {
   })
 }
 
+test "by default, it weights to the current mix and draws a 95% band" with scenarios {
+  with_tool(() => {
+    printed = run_command("current sliver").stdout
+    expect printed.contains("weighted to the current release&#39;s mix")
+    expect printed.contains(">95% band<") and printed.contains(">under 10 requests beyond<")
+    expect printed.contains("from 1,000 resamples of whole minutes, with seed 1.")
+  })
+}
+
+test "the options for resampling reach the picture" with scenarios {
+  with_tool(() => {
+    printed = run_command("current sliver --confidence 80 --resamples 70 --seed 6").stdout
+    expect printed.contains(">80% band<")
+    expect printed.contains("from 70 resamples of whole minutes, with seed 6.")
+  })
+}
+
+test "a rare type's slowdown decides p75 only in the even mix" with scenarios {
+  with_tool(() => {
+    for (name, ms) in [("before", 500), ("after", 900)] {
+      rare_rows = csv_of(100, ms).trim_prefix("time,type,ms\r\n").replace("sign", "renew")
+      scenarios.write_file(name, csv_of(900, 100) + rare_rows)
+    }
+
+    expect code_of("before after -p 75") == 0
+    expect code_of("before after -p 75 --mix even") == 1
+  })
+}
+
+test "by default, a verdict takes ten minutes" with scenarios {
+  with_tool(() => {
+    scenarios.write_file("nine", csv_of(1000, 100).replace("T09:09", "T09:08"))
+    expect code_of("current nine") == 3
+    expect code_of("current nine --min-minutes 9") == 0
+  })
+}
+
+test "by default, it allows 10% at p50, p90, p95 and p99" with scenarios {
+  with_tool(() => {
+    ran = run_command("current similar")
+    expect ran.exit_code == 0
+    expect ran.stderr == """
+      PASS
+      The whole band is within the allowance at every required percentile.
+
+      required  current ms  trial ms  shift      band  allowed  beyond  finding
+      p50              104       109     +5  +5 to +5    +10.4     500  within
+      p90              108       113     +5  +5 to +5    +10.8     100  within
+      p95              109       114     +5  +5 to +5    +10.9      50  within
+      p99              109       114     +5  +5 to +5    +10.9      10  within
+
+      current: 1,000 requests, 0 timeouts, 10 minutes compared
+      trial:   1,000 requests, 0 timeouts, 10 minutes compared
+
+      """
+  })
+}
+
+test "timeouts count in repeated rows, in any spelling and on an unfinished line" with scenarios {
+  with_tool(() => {
+    rows =
+      ["timeout", "timeout", " TIMEOUT ", `"Timeout"`].map(ms => "2027-01-08T09:00:00Z,sign,{ms}")
+    scenarios.write_file("trial", csv_of(100, 100) + "\n" + rows.join("\n"))
+    expect run_command("current trial --resamples 39").stderr
+      .contains("trial:   104 requests, 4 timeouts,")
+  })
+}
+
 fn refusal(message: Str) -> CommandResult {
   CommandResult { exit_code: 2, stderr: "shiftplot: {message}\n" }
 }
@@ -92,5 +160,7 @@ test "a picture that can't be saved is an error, and never replaces an input" wi
     expect code_of("current similar -o missing/plot.svg") == 2
     expect run_command("current similar -o similar") == refusal("--out is one of the inputs")
     expect scenarios.read_file("similar") == csv_of(1000, 105)
+    expect run_command("current similar -o ./current") == refusal("--out is one of the inputs")
+    expect scenarios.read_file("current") == csv_of(1000, 100)
   })
 }
