@@ -1,22 +1,5 @@
 import ./logs
-import ./model { Row, Time, log_of }
-
-// The model's stand-in for a shift with no bound.
-const endless = 100
-
-fn model_shift(current: Time?, trial: Time?, if_unknown: Int) -> Int {
-  match (current, trial) {
-    (some(before), some(after)) => after - before
-    (some(_), none) => endless
-    (none, some(_)) => -endless
-    (none, none) => if_unknown
-  }
-}
-
-fn as_shift(number: Int) -> Shift {
-  if number == endless { return :endlessly_slower }
-  if number == -endless { :endlessly_faster } else { :by(number) }
-}
+import ./model { Row, log_of }
 
 test "a band matches the model's, which copies out whole minutes" (
   current: List<Row>,
@@ -26,24 +9,10 @@ test "a band matches the model's, which copies out whole minutes" (
 ) {
   shares = model.shares_of(current, trial, is_even: false)
   if shares.is_empty() { return }
-  minutes = model.minutes_in(current + trial, shares)
-  var lows = List<Int>(), highs = List<Int>()
-  for index in 0..19 {
-    var generator = random.stream(seed, index)
-    drawn = minutes.map(_ => minutes[generator.below(minutes.size)])
-    before = model.resampled(current, drawn)
-    after = model.resampled(trial, drawn)
-    slowest_before = model.percentile_of(before, shares, percentile, none)
-    fastest_before = model.percentile_of(before, shares, percentile, 0)
-    slowest_after = model.percentile_of(after, shares, percentile, none)
-    fastest_after = model.percentile_of(after, shares, percentile, 0)
-    lows.push(model_shift(slowest_before, fastest_after, -endless))
-    highs.push(model_shift(fastest_before, slowest_after, endless))
-  }
-
+  (low, high) = model.band_of(current, trial, shares, percentile, seed)
   matched = matching.match_mix(log_of(current), log_of(trial), :current)
   expect resample(matched, [percentile], Resampling { seed, count: 19, confidence: 70 })
-    == [Band { low: as_shift(lows.sorted()[2]), high: as_shift(highs.sorted()[16]) }]
+    == [Band { low: model.as_shift(low), high: model.as_shift(high) }]
 }
 
 // Twenty minutes of fifty requests, which take 1 µs in a good minute and 9 µs in a bad one.

@@ -77,3 +77,35 @@ test "the curve and a relative allowance stop where both releases time out" {
   shapes = draw(comparison.compare(log, log, policy), policy)
   expect spots_in(shapes, each("shift", "allowance")).size == 95
 }
+
+// Where the one label with these words is.
+fn label_at(shapes: [Html], words: Str) -> Spot {
+  [label] = shapes.filter(shape => shape.text().contains(">{words}<")) else panic("not one label")
+  [x, y] = label.text().split('\'').filter_map(part => part.to_float()) else panic("not a point")
+  Spot { x, y }
+}
+
+test "the curve, the band and the allowance can be read off the axes" {
+  current = dealt([Batch { count: 6000, ms: 100 }, Batch { count: 4000, ms: 500 }])
+  trial = dealt([Batch { count: 6000, ms: 50 }, Batch { count: 4000, ms: 600 }])
+  policy = Policy { ..traffic.policy, required: [50, 90], allowance: :relative(100) }
+  shapes = draw(comparison.compare(current, trial, policy), policy)
+  for (percentile, class, ms) in [
+    (50, "shift", "-50"),
+    (50, "band", "-50"),
+    (50, "allowance", "+100"),
+    (90, "shift", "+100"),
+    (90, "band", "+100"),
+    (90, "allowance", "+500"),
+  ] {
+    spot = spots_in(shapes, class)[percentile - 1]
+    expect spot.x == label_at(shapes, "p{percentile}").x
+
+    // A label's baseline is 4 pixels below its grid line.
+    expect (spot.y + 4.0).to_fixed(1) == label_at(shapes, ms).y.to_fixed(1)
+  }
+
+  curve = spots_in(shapes, "shift")
+  expect shapes.filter(shape => shape.text().starts_with("<circle"))
+    == [curve[49], curve[89]].map(spot => svg.dot("marker within_allowance", spot.x, spot.y))
+}

@@ -112,6 +112,36 @@ test "the order of the rows makes no difference" (current: List<Row>, trial: Lis
     == compare(log_of(current), log_of(trial), policy)
 }
 
+test "a point's times and band match the model's" (
+  current: List<Row>,
+  trial: List<Row>,
+  mix: Mix,
+  percentile: Percentile,
+  seed: Int,
+) {
+  policy = Policy {
+    ..traffic.policy,
+    required: [10, 50, percentile],
+    mix,
+    min_beyond: 1,
+    resampling: Resampling { seed, count: 19, confidence: 70 },
+  }
+
+  shares = model.shares_of(current, trial, is_even: mix is :even)
+  for point in compare(log_of(current), log_of(trial), policy).required_points {
+    reading = point.reading else continue
+    before = model.percentile_of(current, shares, point.percentile, none)
+    after = model.percentile_of(trial, shares, point.percentile, none)
+    expect (reading.current, reading.trial) == (model.response_of(before), model.response_of(after))
+
+    (low, high) = model.band_of(current, trial, shares, point.percentile, seed)
+    expect reading.band == Band {
+      low: model.as_shift(min(low, model.shift_of(before, after, -model.endless))),
+      high: model.as_shift(max(high, model.shift_of(before, after, model.endless))),
+    }
+  }
+}
+
 // Half an hour of requests that take `base_ms` and up to 100 ms more, and each minute's own delay.
 fn noisy_log(edit generator: random.Rng, base_ms: Int) -> RequestLog {
   var log = RequestLog()

@@ -1,8 +1,9 @@
-// A slow, plain model of weighted percentiles, for other tests to compare with. It shares no
-// arithmetic with the program.
+// A slow, plain model of weighted percentiles and bands, for other tests to compare with. It shares
+// no arithmetic with the program.
+import random
 import ./logs { Request, RequestLog }
 import ./percentiles { Percentile }
-import ./response { Response }
+import ./response { Response, Shift }
 
 // There are few values of each, so that generated rows often tie, and share a minute or a type.
 pub type Minute = Int where 0 <= it <= 3
@@ -68,4 +69,47 @@ pub fn percentile_of(
   }
 
   none
+}
+
+// The model's stand-in for a shift with no bound.
+pub const endless = 100
+
+pub fn shift_of(current: Time?, trial: Time?, if_unknown: Int) -> Int {
+  match (current, trial) {
+    (some(before), some(after)) => after - before
+    (some(_), none) => endless
+    (none, some(_)) => -endless
+    (none, none) => if_unknown
+  }
+}
+
+pub fn as_shift(number: Int) -> Shift {
+  if number == endless { return :endlessly_slower }
+  if number == -endless { :endlessly_faster } else { :by(number) }
+}
+
+// The edges of a 70% band from 19 resamples.
+pub fn band_of(
+  current: [Row],
+  trial: [Row],
+  shares: [(Kind, Int)],
+  percentile: Percentile,
+  seed: Int,
+) -> (Int, Int) {
+  minutes = minutes_in(current + trial, shares)
+  var lows = List<Int>(), highs = List<Int>()
+  for index in 0..19 {
+    var generator = random.stream(seed, index)
+    drawn = minutes.map(_ => minutes[generator.below(minutes.size)])
+    before = resampled(current, drawn)
+    after = resampled(trial, drawn)
+    slowest_before = percentile_of(before, shares, percentile, none)
+    fastest_before = percentile_of(before, shares, percentile, 0)
+    slowest_after = percentile_of(after, shares, percentile, none)
+    fastest_after = percentile_of(after, shares, percentile, 0)
+    lows.push(shift_of(slowest_before, fastest_after, -endless))
+    highs.push(shift_of(fastest_before, slowest_after, endless))
+  }
+
+  (lows.sorted()[2], highs.sorted()[16])
 }
