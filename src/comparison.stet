@@ -5,7 +5,7 @@ import ./logs { RequestLog }
 import ./matching { Matched, Mix }
 import ./percentiles { Percentile }
 import ./response { Response }
-import ./samples { Bounds, is_count_beyond }
+import ./samples { Bounds, SharedType, is_count_beyond, is_percentile }
 import ./verdict { Point, Reading, Verdict, is_wholly_above, is_wholly_within }
 import ./weights { Positive }
 
@@ -46,6 +46,14 @@ pub fn compare(current_log: RequestLog, trial_log: RequestLog, policy: Policy) -
   claim every point in result.points {
     is_count_beyond(point.current_beyond, current_log, types, point.percentile)
       and is_count_beyond(point.trial_beyond, trial_log, types, point.percentile)
+  }
+
+  // So do the times that are compared.
+  claim every point in result.points {
+    if point.reading is some(reading) {
+      is_percentile(reading.current, current_log, types, point.percentile)
+        and is_percentile(reading.trial, trial_log, types, point.percentile)
+    }
   }
 
   // A percentile is drawn exactly when both releases have enough requests beyond it.
@@ -153,6 +161,19 @@ fn measure(matched: Matched, policy: Policy) -> List<Point> {
   claim every point in result {
     point.current_beyond == matched.current.count_beyond(point.percentile)
       and point.trial_beyond == matched.trial.count_beyond(point.percentile)
+  }
+
+  claim every log: RequestLog, types: [SharedType] {
+    every point in result {
+      if not types.is_empty() and point.reading is some(reading) {
+        (if matched.current.is_of(log, types) {
+          is_percentile(reading.current, log, types, point.percentile)
+        })
+          and if matched.trial.is_of(log, types) {
+            is_percentile(reading.trial, log, types, point.percentile)
+          }
+      }
+    }
   }
 
   claim every point in result { is_drawn_if_supported(point, policy) }

@@ -17,6 +17,10 @@ pub fn RequestLog.new() -> RequestLog {
 
 pub spec fn RequestLog.of_type(self, name: Str) -> [Request] { @by_type.get(name) else [] }
 
+pub spec fn RequestLog.count_up_to(self, name: Str, rank: Int) -> Int {
+  @of_type(name).count(request => request.response.rank() <= rank)
+}
+
 pub spec fn RequestLog.requests(self) -> Int { @by_type.values().sum(requests => requests.size) }
 
 pub spec fn RequestLog.timeouts(self) -> Int {

@@ -1,8 +1,10 @@
 // One release's requests, sorted once, so that each resample finds its percentiles in one pass.
-import ./logs { RequestLog }
+part proofs/samples
+
+import ./logs { Request, RequestLog }
 import ./percentiles { Percentile }
 import ./response { Response }
-import ./weights { Positive, Stratum, Tally }
+import ./weights { Positive, Stratum, Tally, reaches, shares_of, sizes_of }
 
 // A type of request that both releases have, with its share of the mix that they're weighted to.
 pub data SharedType { name: Text, share: Positive }
@@ -32,6 +34,8 @@ pub spec fn is_count_beyond(
   types: [SharedType],
   percentile: Percentile,
 ) -> Bool {
+  opaque
+
   if types.is_empty() { return count == 0 }
   beyond = (100_000 - percentile.units) * types.sum(each => each.share)
   (every each in types {
@@ -42,16 +46,32 @@ pub spec fn is_count_beyond(
     }
 }
 
-// Whether this sample has these types' shares, and as many requests of each as the log does.
-pub spec fn Sample.is_of(self, log: RequestLog, types: [SharedType]) -> Bool {
-  @shares == types.map(each => each.share) and every at, each in types {
-    size_of(@group_sizes, at) == log.of_type(each.name).size and size_of(@group_sizes, at) > 0
-  }
+// Whether `found` is the fastest response with at least this percentage of the log's weight at or
+// below it.
+pub spec fn is_percentile(
+  found: Response,
+  log: RequestLog,
+  types: [SharedType],
+  percentile: Percentile,
+) -> Bool {
+  opaque
+
+  shares = types.map(each => Int(each.share))
+  sizes = types.map(each => Int(log.of_type(each.name).size))
+  reaches(percentile, types.map(each => log.count_up_to(each.name, found.rank())), shares, sizes)
+    and not reaches(
+      percentile,
+      types.map(each => log.count_up_to(each.name, found.rank() - 1)),
+      shares,
+      sizes,
+    )
 }
 
-spec fn size_of(group_sizes: Map<Group, Int>, request_type: Int) -> Int {
-  group_sizes.entry_list()
-    .sum(entry => if entry.key.request_type == request_type { entry.value } else { 0 })
+// Whether this sample has just the log's requests of these types. Their minutes aren't covered.
+pub spec fn Sample.is_of(self, log: RequestLog, types: [SharedType]) -> Bool {
+  opaque
+
+  @has_sizes_of(log, types) and @has_responses_of(log, types)
 }
 
 // `minutes` is sorted, and has every minute in which the log has one of these types.
@@ -60,23 +80,11 @@ pub fn Sample.new(log: RequestLog, types: [SharedType], minutes: [Int]) -> Sampl
 
   var entries = List<(Response, Group)>(), group_sizes = Map<Group, Int>()
   for at, request_type in types {
-    invariant every other in 0..types.size {
-      size_of(group_sizes, other)
-        == if other < at { log.of_type(types[other].name).size } else { 0 }
-    }
+    invariant has_taken(entries, group_sizes, log, types, at, 0)
 
     requests = log.by_type.get(request_type.name) else panic("both releases have a shared type")
     for done, request in requests {
-      invariant every other in 0..types.size {
-        size_of(group_sizes, other)
-          == if other < at {
-            log.of_type(types[other].name).size
-          } else if other == at {
-            done
-          } else {
-            0
-          }
-      }
+      invariant has_taken(entries, group_sizes, log, types, at, done)
 
       minute = minutes.partition_point(earlier => earlier < request.minute)
       group = Group { minute: u32(minute), request_type: u32(at) }
@@ -85,13 +93,23 @@ pub fn Sample.new(log: RequestLog, types: [SharedType], minutes: [Int]) -> Sampl
     }
   }
 
+  spec unsorted = entries
   entries.sort_by_int(entry => entry.0.rank())
-  Sample {
+  prove every rank: Int {
+    every at in 0..types.size {
+      count_up_to(entries, at, rank) == count_up_to(unsorted, at, rank)
+    }
+  }
+
+  sample = Sample {
     shares: types.map(request_type => request_type.share),
     responses: entries.map(entry => entry.0),
     groups: entries.map(entry => entry.1),
     group_sizes,
   }
+
+  prove sample.entries() == entries
+  sample
 }
 
 pub fn Sample.count_beyond(self, percentile: Percentile) -> Int {
@@ -122,10 +140,21 @@ pub fn Sample.count_beyond(self, percentile: Percentile) -> Int {
 // below it, when minute m is taken `draws[m]` times.
 pub fn Sample.percentiles(self, draws: [u32], wanted: [Percentile]) -> List<Bounds> {
   require wanted.is_sorted()
+  claim result.size == wanted.size
+  claim every log: RequestLog, types: [SharedType] {
+    if @is_of(log, types) and not types.is_empty() and draws.all(times => times == 1) {
+      every at, bounds in result { is_percentile(bounds.slowest, log, types, wanted[at]) }
+    }
+  }
 
   sizes = @type_sizes(minute => draws[minute])
   strata = @strata(sizes)
   slowest = @scan(Tally(strata), draws, wanted)
+  prove if draws.all(times => times == 1) { @has_observed(slowest, wanted) } by {
+    prove every at, size in sizes { size == size_of(@group_sizes, at) }
+    scan_finds_observed(self, strata, slowest, wanted)
+  }
+
   if not sizes.has(0) { return slowest.map(found => Bounds.exactly(found)) }
 
   var head_start = Tally(strata)
@@ -162,12 +191,64 @@ fn Sample.strata(self, sizes: [Int]) -> List<Stratum> {
 
 // Stand-ins that `tally` has already counted take no time, and the others rank as timeouts.
 fn Sample.scan(self, take tally: Tally, draws: [u32], wanted: [Percentile]) -> List<Response> {
+  spec entries = @entries()
+  spec strata = (old tally).strata
+  spec is_observed = @responses.size == @groups.size
+    and is_whole(entries, strata)
+    and wanted.is_sorted()
+    and draws.all(times => times == 1)
+    and (old tally).counted.all(count => count == 0)
+  claim result.size == wanted.size
+  claim if is_observed {
+    every at, each in result { is_first_to_reach(each, entries, strata, wanted[at]) }
+  }
+
   var found = List<Response>(), passed = 0
-  for percentile in wanted {
+  for done, percentile in wanted {
+    invariant found.size == done and tally.strata == strata and 0 <= passed <= @groups.size
+    invariant if is_observed {
+      tally.counted == counts(entries[..passed], strata, last_rank)
+    }
+
+    invariant if is_observed {
+      if done == 0 { passed == 0 } else { needs_all(entries, passed, strata, wanted[done - 1]) }
+    }
+
+    invariant if is_observed {
+      every at, each in found { is_first_to_reach(each, entries, strata, wanted[at]) }
+    }
+
+    prove if is_observed and passed > 0 { needs_all(entries, passed, strata, percentile) } by {
+      higher_needs_more(entries, passed, strata, wanted[done - 1], percentile)
+    }
+
     while passed < @groups.size and not tally.has_reached(percentile) {
+      invariant tally.strata == strata and 0 <= passed <= @groups.size
+      invariant if is_observed {
+        tally.counted == counts(entries[..passed], strata, last_rank)
+      }
+
+      invariant if is_observed { needs_all(entries, passed, strata, percentile) }
+
+      prove if is_observed { not reach(entries[..passed], strata, last_rank, percentile) } by {
+        counts_fit(entries, passed, strata)
+      }
+
       group = @groups[passed]
       tally.add(group.request_type, draws[group.minute])
       passed += 1
+    }
+
+    prove if is_observed { tally.counted.sum() <= sizes_of(strata).sum() } by {
+      counts_fit(entries, passed, strata)
+    }
+
+    prove if is_observed {
+      reach(entries[..passed], strata, last_rank, percentile)
+        and passed > 0
+        and is_first_to_reach(@responses[passed - 1], entries, strata, percentile)
+    } by {
+      stops_at_percentile(entries, passed, strata, percentile)
     }
 
     if not tally.has_reached(percentile) {

@@ -40,6 +40,8 @@ spec fn fits_beyond(
 // Whether the counted requests have at least this percentage of the weight, when type t has
 // `sizes[t]` requests that split `shares[t]`. Both sides are scaled so that nothing is rounded.
 pub spec fn reaches(percentile: Percentile, counted: [Int], shares: [Int], sizes: [Int]) -> Bool {
+  opaque
+
   100_000 * weight_of(counted, shares, sizes) >= percentile.units * shares.sum() * scale(sizes)
 }
 

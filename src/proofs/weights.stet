@@ -127,3 +127,55 @@ proof fn fractions_compare(
   scaling_keeps_order(top * whole, bottom * all_shares * units, common)
   scaling_keeps_order(whole * sum, units * all_shares * common, bottom)
 }
+
+pub proof fn more_reaches_lower(
+  high: Percentile,
+  fewer: [Int],
+  low: Percentile,
+  more: [Int],
+  shares: [Int],
+  sizes: [Int],
+) {
+  require low <= high, fewer.size == more.size, every share in shares { share >= 1 }
+  require every at, count in fewer { count <= more[at] }
+  claim if reaches(high, fewer, shares, sizes) { reaches(low, more, shares, sizes) }
+
+  prove every at in 0..fewer.size {
+    fewer[at] * request_weight(at, shares, sizes) <= more[at] * request_weight(at, shares, sizes)
+  } by {
+    mul_monotonic(fewer[at], more[at], request_weight(at, shares, sizes))
+  }
+
+  prove weight_of(fewer, shares, sizes) <= weight_of(more, shares, sizes)
+
+  mul_monotonic(low.units, high.units, shares.sum() * scale(sizes))
+}
+
+pub proof fn all_reach(percentile: Percentile, shares: [Int], sizes: [Int]) {
+  require shares.size == sizes.size, every at, share in shares { share >= 1 and sizes[at] >= 1 }
+  claim reaches(percentile, sizes, shares, sizes)
+
+  sizes_divide_scale(sizes)
+  prove every at in 0..sizes.size {
+    sizes[at] * request_weight(at, shares, sizes) == scale(sizes) * shares[at]
+  }
+
+  sum_scaled(
+    range_list(0, sizes.size),
+    scale(sizes),
+    at => shares[at],
+    at => sizes[at] * request_weight(at, shares, sizes),
+  )
+  prove range_list(0, sizes.size).sum(at => shares[at]) == shares.sum()
+  prove weight_of(sizes, shares, sizes) == shares.sum() * scale(sizes)
+  mul_monotonic(percentile.units, 100_000, shares.sum() * scale(sizes))
+}
+
+pub proof fn zero_falls_short(percentile: Percentile, counted: [Int], shares: [Int], sizes: [Int]) {
+  require not shares.is_empty(), every share in shares { share >= 1 }
+  require every count in counted { count == 0 }
+  claim not reaches(percentile, counted, shares, sizes)
+
+  prove weight_of(counted, shares, sizes) == 0
+  prove shares.sum() >= 1
+}
