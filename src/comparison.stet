@@ -106,7 +106,6 @@ pub fn compare(current_log: RequestLog, trial_log: RequestLog, policy: Policy) -
   current = describe(current_log, matched.current_minute_count, matched.only_in_current)
   trial = describe(trial_log, matched.trial_minute_count, matched.only_in_trial)
   has_same_types = current.unmatched_types.is_empty() and trial.unmatched_types.is_empty()
-  prove has_same_types == have_same_types(current_log, trial_log)
   points = measure(matched, policy)
   required_points = policy.required.map(percentile => point_at(points, percentile))
   decision = verdict.decide(

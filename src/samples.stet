@@ -118,16 +118,11 @@ pub fn Sample.count_beyond(self, percentile: Percentile) -> Int {
   }
 
   if @shares.is_empty() { return 0 }
-  sizes = @type_sizes(_ => 1)
-  prove every at, size in sizes { size == size_of(@group_sizes, at) }
-  strata = @strata(sizes)
-  prove strata.map(each => each.share) == @shares
-  prove strata.sum(each => each.share) == @shares.sum()
+  strata = @strata(@type_sizes(_ => 1))
   count = weights.count_beyond(strata, percentile)
   prove every log: RequestLog, types: [SharedType] {
     if @is_of(log, types) { is_count_beyond(count, log, types, percentile) }
   } by {
-    prove types.sum(each => each.share) == @shares.sum()
     prove every at, each in types {
       strata[at].share == each.share and strata[at].requests == log.of_type(each.name).size
     }

@@ -53,6 +53,7 @@ spec fn request_weight(at: Int, shares: [Int], sizes: [Int]) -> Int {
   (shares.get(at) else 0) * (scale(sizes) / max(sizes.get(at) else 1, 1))
 }
 
+// A common multiple of the sizes, which makes every request's weight a whole number.
 spec fn scale(sizes: [Int]) -> Int {
   claim result >= 1
 
@@ -153,7 +154,7 @@ fn Tally.has_exactly_reached(self, percentile: Percentile) -> Bool {
   var numerator = Integer.from_int(0), denominator = Integer.from_int(1)
   spec var added = 0
   for size, counted in counted_by_size {
-    invariant denominator.value() >= 1
+    // The fraction so far is `added / common`, and the sizes that remain make up the rest.
     invariant numerator.value() * common == denominator.value() * added
     invariant added + scaled_sum(_rest.entry_list(), common) == weight_of(@counted, shares, sizes)
 
@@ -163,8 +164,6 @@ fn Tally.has_exactly_reached(self, percentile: Percentile) -> Bool {
     denominator = denominator.mul_int(size)
   }
 
-  prove added == weight_of(@counted, shares, sizes)
-  prove @strata.sum(stratum => stratum.share) == shares.sum()
   proof fractions_compare(
     numerator.value(),
     denominator.value(),

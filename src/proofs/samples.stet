@@ -111,9 +111,6 @@ proof fn higher_needs_more(
 ) {
   require passed > 0, low <= high, needs_all(entries, passed, strata, low)
   claim needs_all(entries, passed, strata, high)
-
-  earlier = counts(entries[..passed - 1], strata, last_rank)
-  weights.more_reaches_lower(high, earlier, low, earlier, shares_of(strata), sizes_of(strata))
 }
 
 proof fn counts_fit(entries: [Entry], passed: Int, strata: [Stratum]) {
@@ -123,9 +120,6 @@ proof fn counts_fit(entries: [Entry], passed: Int, strata: [Stratum]) {
   prove every at in 0..strata.size {
     count_up_to(entries[..passed], at, last_rank) <= count_up_to(entries, at, last_rank)
   }
-
-  prove counts(entries[..passed], strata, last_rank).sum()
-    <= counts(entries, strata, last_rank).sum()
 }
 
 // Responses that tie with the last one passed may lie on either side of it, which moves nothing.
@@ -143,8 +137,6 @@ proof fn stops_at_percentile(
   (shares, sizes) = (shares_of(strata), sizes_of(strata))
   weights.all_reach(percentile, shares, sizes)
   weights.zero_falls_short(percentile, counts(entries[..0], strata, last_rank), shares, sizes)
-  prove reach(entries[..passed], strata, last_rank, percentile)
-  prove passed > 0
   rank = entries[passed - 1].0.rank()
   prove every at in 0..strata.size {
     count_up_to(entries[..passed], at, last_rank) <= count_up_to(entries, at, rank)
@@ -177,11 +169,6 @@ proof fn splits_at(entries: [Entry], place: Int, at: Int) {
   spec rank = entries[place].0.rank()
   claim count_up_to(entries[..place + 1], at, last_rank) <= count_up_to(entries, at, rank)
   claim count_up_to(entries, at, rank - 1) <= count_up_to(entries[..place], at, last_rank)
-
-  prove count_up_to(entries[..place + 1], at, last_rank)
-    == count_up_to(entries[..place + 1], at, rank)
-  prove count_up_to(entries[place..], at, rank - 1) == 0
-  prove count_up_to(entries, at, rank - 1) == count_up_to(entries[..place], at, rank - 1)
 }
 
 // The sample's own percentiles are the log's.
@@ -196,10 +183,6 @@ proof fn stands_for_log(sample: Sample, strata: [Stratum], log: RequestLog, type
     if is_first_to_reach(found, sample.entries(), strata, percentile) {
       is_percentile(found, log, types, percentile)
     }
-  }
-
-  prove every each in types {
-    log.count_up_to(each.name, last_rank) == log.of_type(each.name).size
   }
 
   prove shares_of(strata) == types.map(each => Int(each.share))

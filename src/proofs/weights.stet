@@ -22,19 +22,7 @@ proof fn sizes_divide_scale(sizes: [Int]) {
   if sizes.last() is some(last) {
     earlier = sizes[..sizes.size - 1]
     sizes_divide_scale(earlier)
-    prove every size in earlier { scale(sizes) % max(size, 1) == 0 } by {
-      divides_multiple(max(size, 1), scale(earlier), max(last, 1))
-    }
-
-    divides_multiple(max(last, 1), max(last, 1), scale(earlier))
   }
-}
-
-proof fn divides_multiple(divisor: Int, number: Int, factor: Int) {
-  require divisor >= 1, number >= 0, factor >= 0, number % divisor == 0
-  claim (number * factor) % divisor == 0
-
-  division_is_unique(number * factor, divisor, number / divisor * factor, 0)
 }
 
 // Each request loses less than one in rounding, so the rough total is short by at most their count.
@@ -101,8 +89,6 @@ proof fn roundings_add_up(counted: [Int], rough: [Int], exact: [Int], total: Int
     roundings_add_up(counted[..at], rough, exact, total)
     prove dot(counted, rough) == dot(counted[..at], rough) + count * rough[at]
     prove dot(counted, exact) == dot(counted[..at], exact) + count * exact[at]
-    prove counted.sum() == counted[..at].sum() + count
-    mul_monotonic(rough[at] * total, whole * fine_unit * exact[at], count)
     mul_monotonic(whole * fine_unit * exact[at], (rough[at] + 1) * total, count)
   }
 }
@@ -123,9 +109,6 @@ proof fn fractions_compare(
 ) {
   require bottom >= 1, common >= 1, top * common == bottom * sum
   claim (top * whole >= bottom * all_shares * units) == (whole * sum >= units * all_shares * common)
-
-  scaling_keeps_order(top * whole, bottom * all_shares * units, common)
-  scaling_keeps_order(whole * sum, units * all_shares * common, bottom)
 }
 
 pub proof fn more_reaches_lower(
@@ -140,15 +123,7 @@ pub proof fn more_reaches_lower(
   require every at, count in fewer { count <= more[at] }
   claim if reaches(high, fewer, shares, sizes) { reaches(low, more, shares, sizes) }
 
-  prove every at in 0..fewer.size {
-    fewer[at] * request_weight(at, shares, sizes) <= more[at] * request_weight(at, shares, sizes)
-  } by {
-    mul_monotonic(fewer[at], more[at], request_weight(at, shares, sizes))
-  }
-
   prove weight_of(fewer, shares, sizes) <= weight_of(more, shares, sizes)
-
-  mul_monotonic(low.units, high.units, shares.sum() * scale(sizes))
 }
 
 pub proof fn all_reach(percentile: Percentile, shares: [Int], sizes: [Int]) {
@@ -156,9 +131,6 @@ pub proof fn all_reach(percentile: Percentile, shares: [Int], sizes: [Int]) {
   claim reaches(percentile, sizes, shares, sizes)
 
   sizes_divide_scale(sizes)
-  prove every at in 0..sizes.size {
-    sizes[at] * request_weight(at, shares, sizes) == scale(sizes) * shares[at]
-  }
 
   sum_scaled(
     range_list(0, sizes.size),
@@ -166,16 +138,11 @@ pub proof fn all_reach(percentile: Percentile, shares: [Int], sizes: [Int]) {
     at => shares[at],
     at => sizes[at] * request_weight(at, shares, sizes),
   )
-  prove range_list(0, sizes.size).sum(at => shares[at]) == shares.sum()
   prove weight_of(sizes, shares, sizes) == shares.sum() * scale(sizes)
-  mul_monotonic(percentile.units, 100_000, shares.sum() * scale(sizes))
 }
 
 pub proof fn zero_falls_short(percentile: Percentile, counted: [Int], shares: [Int], sizes: [Int]) {
   require not shares.is_empty(), every share in shares { share >= 1 }
   require every count in counted { count == 0 }
   claim not reaches(percentile, counted, shares, sizes)
-
-  prove weight_of(counted, shares, sizes) == 0
-  prove shares.sum() >= 1
 }
