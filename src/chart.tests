@@ -66,6 +66,12 @@ test "timeouts are drawn in their lane, off the scale" {
   expect curve.map(spot => spot.y < top + lane_height) == List.filled_by(99, at => at >= 95)
 }
 
+test "the current release's timeouts are drawn in the lower lane" {
+  result = comparison.compare(steady(1000, none), steady(1000, 100), traffic.policy)
+  curve = spots_in(draw(result, traffic.policy), "shift")
+  expect curve.size == 99 and curve.all(spot => bottom - lane_height < spot.y < bottom)
+}
+
 test "a fixed allowance is shown even with nothing else to draw" {
   shapes = chart_of(steady(0, 100))
   expect spots_in(shapes, "allowance").size == 2 and spots_in(shapes, "band").is_empty()
@@ -108,4 +114,19 @@ test "the curve, the band and the allowance can be read off the axes" {
   curve = spots_in(shapes, "shift")
   expect shapes.filter(shape => shape.text().starts_with("<circle"))
     == [curve[49], curve[89]].map(spot => svg.dot("marker within_allowance", spot.x, spot.y))
+}
+
+test "the curve and its dot are at the observed shift, inside a wide band" {
+  var trial = RequestLog()
+  for number in 0..1000 {
+    minute = number % 10
+    trial.add("sign", logs.Request { minute, response: :completed(110_000 + minute * 10_000) })
+  }
+
+  shapes = chart_of(trial, Policy { ..traffic.policy, required: [50], allowance: :fixed(50_000) })
+  median = spots_in(shapes, "shift")[49]
+  band = spots_in(shapes, "band")
+  expect (median.y + 4.0).to_fixed(1) == label_at(shapes, "+50").y.to_fixed(1)
+  expect band[49].y < median.y < band[band.size - 50].y
+  expect shapes.has(svg.dot("marker unclear", median.x, median.y))
 }

@@ -28,6 +28,12 @@ fn page_of(current: RequestLog, trial: RequestLog, policy: Policy = traffic.poli
   Page { heading: top, legend: key, figures: rows, footnotes: bottom }
 }
 
+test "the picture has the whole chart" {
+  result = comparison.compare(steady(1000, 100), steady(1000, 110), traffic.policy)
+  shapes: Html = "{chart.draw(result, traffic.policy)}"
+  expect draw(result, traffic.policy).contains(shapes.xml())
+}
+
 test "each release's totals are beside its name" {
   current = dealt([Batch { count: 2000, ms: 100 }, Batch { count: 3, ms: none }], minutes: 12)
   trial = dealt([Batch { count: 1000, ms: 100 }, Batch { name: "new", count: 7, ms: none }])
@@ -58,6 +64,11 @@ test "the table has a row for each required percentile, under the right titles" 
     "p99 | 100 | timeout | +∞ | +∞ to +∞ | +20 | 10 | too slow",
     "p99.9 | - | - | - | - | - | 1 | too few",
   ]
+  expect page.figures.split_text("class='strong ")
+      .list()[1..]
+      .map(rest => rest.cut(' ').0)
+      .join(" ")
+    == "within_allowance unclear too_slow too_few"
 }
 
 test "the table gives the current release's timeouts no time, and the lower count beyond" {

@@ -30,3 +30,12 @@ test "each reason to wait is given" {
     `Only the trial release has "a�", "b", "c", "d", "e" and 1 more type, which can't be compared.`,
   ]
 }
+
+test "a reason to wait names the release that it's about" {
+  current =
+    dealt([Batch { count: 1000, ms: 1 }, Batch { name: "old", count: 1, ms: 1 }], minutes: 9)
+  expect reasons(comparison.compare(current, steady(1000, 1), traffic.policy), traffic.policy) == [
+    "The current release has 9 minutes to resample, and needs 10.",
+    `Only the current release has "old", which can't be compared.`,
+  ]
+}
