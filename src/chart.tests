@@ -130,3 +130,23 @@ test "the curve and its dot are at the observed shift, inside a wide band" {
   expect band[49].y < median.y < band[band.size - 50].y
   expect shapes.has(svg.dot("marker unclear", median.x, median.y))
 }
+
+// A renewal is 3% of the mix, and comes in only one minute, so many resamples miss it.
+fn with_renewals(ms: Int) -> RequestLog {
+  var log = steady(970, 100)
+  for _ in 0..30 {
+    log.add("renew", logs.Request { minute: 0, response: :completed(ms * 1000) })
+  }
+
+  log
+}
+
+test "a large shift stays on the scale, though its band has no bound" {
+  for (before, after, label) in [(300, 5300, "+5,000"), (5300, 300, "-5,000")] {
+    result = comparison.compare(with_renewals(before), with_renewals(after), traffic.policy)
+    shapes = draw(result, traffic.policy)
+    p99 = spots_in(shapes, "shift")[98]
+    expect top + lane_height < p99.y < bottom - lane_height
+    expect (p99.y + 4.0).to_fixed(1) == label_at(shapes, label).y.to_fixed(1)
+  }
+}
