@@ -1,4 +1,6 @@
+import ./bands { Resampling }
 import ./logs { RequestLog }
+import ./model { Row, log_of }
 import ./traffic { Batch, dealt, steady }
 
 fn chart_of(trial: RequestLog, policy: Policy = traffic.policy) -> List<Html> {
@@ -149,4 +151,46 @@ test "a large shift stays on the scale, though its band has no bound" {
     expect top + lane_height < p99.y < bottom - lane_height
     expect (p99.y + 4.0).to_fixed(1) == label_at(shapes, label).y.to_fixed(1)
   }
+}
+
+type Place = upper_lane | scale | lower_lane | outside
+
+fn place_of(spot: Spot) -> Place {
+  if not (left <= spot.x <= right and top <= spot.y <= bottom) { return :outside }
+  if spot.y <= top + lane_height { return :upper_lane }
+  if spot.y >= bottom - lane_height { :lower_lane } else { :scale }
+}
+
+table place_for(shift: Shift) -> Place {
+  :endlessly_slower => :upper_lane
+  :by(_)            => :scale
+  :endlessly_faster => :lower_lane
+}
+
+test "every time is drawn on the scale, and only timeouts are in the lanes" (
+  current: List<Row>,
+  trial: List<Row>,
+  allowed: Allowance,
+  percentile: Percentile,
+  seed: Int,
+) {
+  policy = Policy {
+    ..traffic.policy,
+    required: [percentile],
+    allowance: allowed,
+    min_beyond: 1,
+    resampling: Resampling { seed, count: 9, confidence: 80 },
+  }
+
+  result = comparison.compare(log_of(current), log_of(trial), policy)
+  shapes = draw(result, policy)
+  readings = result.points.filter_map(point => point.reading)
+  shifts = readings.filter_map(reading => reading.shift())
+  expect spots_in(shapes, "shift").map(place_of) == shifts.map(place_for)
+
+  edges = readings.map(reading => reading.band.high)
+    + readings.reversed().map(reading => reading.band.low)
+  expect spots_in(shapes, "band").map(place_of) == edges.map(place_for)
+  expect spots_in(shapes, "allowance").all(spot => place_of(spot) is :scale)
+  expect spots_in(shapes, "marker").all(spot => top <= spot.y <= bottom)
 }
