@@ -51,6 +51,9 @@ fn Frame.new(points: [Point], allowed: Allowance) -> Frame {
     for edge in [reading.band.low, reading.band.high] {
       if edge is :by(micros) { values.push(micros) }
     }
+
+    // The band includes the shift, but an edge with no bound makes no room for it.
+    if reading.shift() is some(:by(micros)) { values.push(micros) }
   }
 
   Frame {
