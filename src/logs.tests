@@ -21,6 +21,18 @@ test "columns are found by name, and times fall into whole minutes of UTC" {
   expect log.by_type.get("log in") == [Request { minute: -1, response: :completed(7000) }]
 }
 
+test "other columns may share a name, as they do in an export of two joined tables" {
+  log = read_log("id,time,id,type,ms\n7,1970-01-01T00:01:00Z,8,sign,12")
+  expect log.by_type.get("sign") == [Request { minute: 1, response: :completed(12_000) }]
+}
+
+test "a column that's read can't be repeated, since either might be the one that's meant" {
+  expect read_log("time,type,ms,{each("time", "type", "ms")}") fails InvalidLine {
+    line: 1,
+    problem: :not_csv(:duplicate_column),
+  }
+}
+
 test "every request and every timeout is counted" (rows: List<(u8, u16?)>) {
   var text = "time,type,ms\n"
   for (type_number, milliseconds) in rows {
