@@ -26,6 +26,28 @@ test "other columns may share a name, as they do in an export of two joined tabl
   expect log.by_type.get("sign") == [Request { minute: 1, response: :completed(12_000) }]
 }
 
+// There are few names, so they often repeat, and some resemble those that are read.
+const other_names: List<Text> = ["id", "", "MS", "type ", "time,type,ms"]
+
+data OtherColumn { place: u8, name: u8, cell: Text }
+
+test "other columns make no difference, whatever they're called and hold" (
+  others: List<OtherColumn>,
+) {
+  var header: List<Text> = ["time", "type", "ms"]
+  var row: List<Text> = ["1970-01-01T00:01:00Z", "sign", "12"]
+  for other in others {
+    place = Int(other.place) % (header.size + 1)
+    header.insert(place, other_names[Int(other.name) % other_names.size])
+    row.insert(place, other.cell)
+  }
+
+  var text = ""
+  for cells in [header, row] { csv.add_exact_row(edit text, cells, ',', :lf) }
+  expect read_log(text).by_type
+    == Map.of_pairs([("sign", [Request { minute: 1, response: :completed(12_000) }])])
+}
+
 test "a column that's read can't be repeated, since either might be the one that's meant" {
   expect read_log("time,type,ms,{each("time", "type", "ms")}") fails InvalidLine {
     line: 1,
