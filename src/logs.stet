@@ -63,7 +63,11 @@ pub data InvalidLine { line: Int, problem: Problem }
 
 pub unique type Reader { rows: csv.LineReader, log: RequestLog = RequestLog() }
 
-pub fn Reader.new() -> Reader { Reader { rows: csv.named_line_reader(',') } }
+// Other columns may share a name. `check_header` refuses a repeat of one that's read.
+pub fn Reader.new() -> Reader {
+  header_rules = csv.HeaderRules { duplicate_names: :first }
+  Reader { rows: csv.named_line_reader_with(csv.Options { header_rules }) }
+}
 
 // A bad row is never skipped, since it might be the slow request that matters.
 pub fn Reader.add_line(edit self, line: [u8]) {
@@ -103,8 +107,12 @@ pub fn Reader.finish(take self) -> RequestLog {
 }
 
 fn Reader.check_header(self) {
-  if not ["time", "type", "ms"].all(column => @rows.names.any(name => name == column)) {
-    fail InvalidLine { line: @rows.line, problem: :bad_header }
+  for column in ["time", "type", "ms"] {
+    count = @rows.names.count(name => name == column)
+    if count == 0 { fail InvalidLine { line: @rows.line, problem: :bad_header } }
+    if count > 1 {
+      fail InvalidLine { line: @rows.line, problem: :not_csv(:duplicate_column) }
+    }
   }
 }
 
