@@ -111,6 +111,39 @@ test "the heading has the verdict, in its color, and every reason for it" {
   }
 }
 
+// The widths of Helvetica's and Arial's characters from space to ~, in thousandths of the font
+// size.
+const character_widths: List<Int> = [
+  278, 278, 355, 556, 556, 889, 667, 191, 333, 333, 389, 584, 278, 333, 278, 278, 556, 556, 556,
+  556, 556, 556, 556, 556, 556, 556, 278, 278, 584, 584, 584, 556, 1015, 667, 667, 722, 722, 667,
+  611, 778, 722, 278, 500, 667, 556, 833, 722, 778, 667, 778, 722, 667, 611, 722, 667, 944, 667,
+  667, 611, 278, 278, 278, 469, 556, 333, 556, 556, 500, 556, 556, 278, 556, 556, 222, 222, 500,
+  222, 833, 556, 556, 556, 556, 333, 500, 278, 556, 500, 722, 500, 500, 500, 334, 260, 334, 584,
+]
+
+// Where the longest line of reasons ends, when only the trial has types with these ASCII names.
+fn end_of_reasons(names: [Text]) -> F64 {
+  trial = dealt(names.map(name => Batch { name, count: 1, ms: 1 }))
+  widths = lines_of(page_of(steady(0, 1), trial).heading)[2..].map(line => {
+    shown =
+      line.replace("&quot;", `"`).replace("&lt;", "<").replace("&gt;", ">").replace("&amp;", "&")
+    shown.bytes.sum(byte => character_widths[byte - ' '])
+  })
+
+  left + 14.0 * F64(widths.max() else panic("there's always a reason")) / 1000.0
+}
+
+test "types that are named in capitals aren't cut off at the edge of the page" {
+  names: List<Text> = [
+    "MOBILE_ID_AUTHENTICATION_SESSION_OPEN",
+    "MOBILE_ID_AUTHENTICATION_SESSION_POLL",
+    "SMART_ID_AUTHENTICATION_SESSION_OPEN",
+    "SMART_ID_AUTHENTICATION_SESSION_POLL",
+    "SMART_ID_SIGNATURE_SESSION_DOWNLOAD",
+  ]
+  expect end_of_reasons(names) <= right
+}
+
 test "the legend and the footnote give the policy" {
   policy = Policy {
     ..traffic.policy,
