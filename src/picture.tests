@@ -144,6 +144,15 @@ test "types that are named in capitals aren't cut off at the edge of the page" {
   expect end_of_reasons(names) <= right
 }
 
+type Printable = u8 where ' ' <= it <= '~'
+type NameSize = Int where 1 <= it <= 40
+
+test "the reasons fit the page, whatever their names are made of" (
+  runs: [(Printable, NameSize); 5],
+) {
+  expect end_of_reasons(runs.map(((byte, size)) => "{Char(byte)}".repeat(size))) <= right
+}
+
 test "the legend and the footnote give the policy" {
   policy = Policy {
     ..traffic.policy,
