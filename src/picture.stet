@@ -60,8 +60,13 @@ fn heading(result: Comparison, policy: Policy) -> Section {
   Section { shapes, height: y + 8.0 }
 }
 
+const narrow_characters = ascii_set("abcdefghijklnopqrstuvxyz0123456789 \"',-./:_")
+
 // The viewer chooses the font, so this errs on the wide side.
-fn estimated_width(words: Str) -> F64 { 7.5 * F64(unicode.display_width(words)) }
+fn estimated_width(words: Str) -> F64 {
+  narrow = words.bytes.count(byte => narrow_characters.has(byte))
+  8.0 * F64(narrow) + 14.5 * F64(unicode.display_width(words) - narrow)
+}
 
 fn legend(policy: Policy) -> Section {
   allowed = match policy.allowance {
