@@ -1,10 +1,14 @@
 # Notes
 
 ## Open questions
+- **Should only the minutes that both releases share be compared?** Every row is used, and only the types are matched, so a busy or quiet hour can pass for a change in speed, with no warning. A trial that's 30% slower for an hour at night passes against the current release's whole day. One that's just as fast can fail if its sliver grows at the peak. Keeping only shared minutes would cure the first, but rule out comparing with an earlier day. The second needs the minutes to be weighted too.
+- **Should a percentage allowance be resampled with the band?** It's taken once, of the current release's observed time, so one bad minute there can move it either way. If that minute lifts p99 from 200 ms to 8 s, 10% is 800 ms, and a trial passes with a p99 of 590 ms. If it makes p99 a timeout, the allowance is 0, and a healthy trial can keep waiting even at 100%. The alternative is to judge each resample by its own time. A fixed allowance has neither trouble.
+- **Should the band be wider for short trials and for reruns?** A trial that's right at the allowance should pass 2.5% of the time. On made-up traffic with the least data that the defaults accept, it passed about 5% of the time at p50 and 8% at p99. Rerun every five minutes for two hours until it got a verdict, it passed 14% of the time at p50. Higher defaults would lower these, and delay each verdict.
 - **What are "equal proportions"?** They're taken to be equal between the releases: both are weighted to the current release's mix, which is what users really send. `--mix even` gives the other reading, in which every type has the same share.
-- **What if a request type appears in only one release?** No weighting can match it. It's left out of the curve, is named, and prevents a pass, however rare it is. The other types can still fail the trial.
+- **What if a request type appears in only one release?** No weighting can match it. It's left out of the curve, is named, and prevents a pass, even if it's one request in 30,000. The other types can still fail the trial, even if they're 0.1% of the traffic. The alternative is to count the missing share at its worst, so that it matters only as much as it weighs.
 - **When is it a fail?** The spec only defines a pass. It's a fail when the whole band is above the allowance at a required percentile. Whatever is neither is "keep waiting".
-- **How many minutes make a band?** Resampling a single minute gives a band of no width, so there's neither a pass nor a fail until each release has requests in 10 minutes (`--min-minutes`).
+- **How many minutes make a band?** Resampling a single minute gives a band of no width, so there's neither a pass nor a fail until each release has requests in 10 minutes (`--min-minutes`). One request makes a minute count, so one busy minute and nine stray requests can pass. Should a minute need more?
+- **Does a low percentile need requests below it too?** "Beyond" is taken to mean slower, so p1 is drawn from 11 requests, and can pass if it's required, though it's just the fastest of them.
 - **What are the service's numbers?** The spec gives none. The defaults are an allowance of 10% at p50, p90, p95 and p99, a 95% band, and 10 requests beyond a percentile.
 
 ## Rules that must always hold
@@ -21,11 +25,11 @@
 - The count of requests beyond a percentile is how many times the release's heaviest request fits in the weight beyond it. With equal weights that's the plain count by rank, so ties and timeouts count. If a type is scarcer than its share, it's fewer.
 - A band that touches the allowance is within it, and no speedup is too large.
 - Where only the trial's percentile is a timeout, no allowance covers it. Where both are, the shift is unknown, and that percentile can neither pass nor fail.
-- A percentage allowance is taken of the current release's observed time, and isn't resampled. Where that time is a timeout it's 0, and any completed trial counts as faster.
+- Where only the current release's percentile is a timeout, the trial counts as faster, but its band still has to be within the allowance.
 - A minute is a minute of the clock. Both releases get the same drawn minutes, and each resample is weighted to the same mix again.
-- Every row is used, even if the logs cover different hours. For a fair comparison, give both the same hours.
 - If a resample misses a type altogether, that type's share counts at its worst for each edge of the band.
 - The band always includes the observed shift.
 - The totals of requests and timeouts are unweighted, and include types that couldn't be compared.
-- Times are rounded to a microsecond as they're read. From 10 ms up they're shown to a tenth, but the verdict uses the full value.
-- A row that can't be read stops the run. So do naming one file as both releases, saving over an input, and asking for too few resamples for the confidence. A log with only a header means keep waiting.
+- Times are rounded to a microsecond as they're read. From 10 ms up they're shown to a tenth, but the verdict uses the full value, so a band that's shown as equal to the allowance can be too slow.
+- A repeated row counts again, and a last line needs no line ending, so a log that's cut off inside a number is read as it stands. A quoted cell can span lines, so two stray quotes can hide the rows between them.
+- A row that can't be read stops the run, even if the fault is in a column that's ignored. So do repeating the column time, type or ms, naming one file as both releases, saving over an input, and asking for too few resamples for the confidence. A log with only a header means keep waiting.
