@@ -164,3 +164,61 @@ test "a picture that can't be saved is an error, and never replaces an input" wi
     expect scenarios.read_file("current") == csv_of(1000, 100)
   })
 }
+
+// Rows for a run of minutes, which starts `from` minutes after 09:00.
+fn run_of(minutes: Int, per_minute: Int, ms: Int, from: Int = 0) -> Text {
+  var text = ""
+  for minute in 540 + from..540 + from + minutes {
+    clock = "{(minute / 60).zero_pad(2)}:{(minute % 60).zero_pad(2)}"
+    for number in 0..per_minute {
+      text.add("2027-01-08T{clock}:{(number % 60).zero_pad(2)}Z,auth,{ms}\n")
+    }
+  }
+
+  text
+}
+
+fn run_on(current: Str, trial: Str, options: Str = "-p 50") -> CommandResult {
+  scenarios.write_file("current.csv", "time,type,ms\n{current}")
+  scenarios.write_file("trial.csv", "time,type,ms\n{trial}")
+  run_command("current.csv trial.csv -o plot.svg {options}")
+}
+
+// The summary has just these reasons, and the picture has them too.
+fn expect_verdict(ran: CommandResult, code: Int, reasons: [Str]) {
+  expect ran.exit_code == code and ran.stdout == ""
+  expect ran.stderr.cut_text("\n\n").0.lines()[1..] == reasons
+  for reason in reasons { expect is_in_picture(reason) }
+}
+
+fn expect_totals(ran: CommandResult, current: Str, trial: Str) {
+  expect ran.stderr.ends_with("\ncurrent: {current}\ntrial:   {trial}\n")
+  expect is_in_picture(current) and is_in_picture(trial)
+}
+
+fn is_in_picture(label: Str) -> Bool {
+  saved = scenarios.read_file("plot.svg") else panic("no picture was saved")
+  saved.replace("&#39;", "'").contains(">{label}</text>")
+}
+
+test "a busy hour before the trial doesn't hide its slowdown" with scenarios {
+  with_tool(() => {
+    ran = run_on(run_of(30, 2, ms: 200, from: -30) + run_of(10, 2, ms: 100), run_of(10, 2, ms: 130))
+    expect_verdict(ran, 1, ["The whole band is above the allowance at p50."])
+  })
+}
+
+const all_within = "The whole band is within the allowance at every required percentile."
+
+test "a quiet hour before the trial counts only in the totals" with scenarios {
+  with_tool(() => {
+    earlier = run_of(30, 2, ms: 100, from: -30) + "2027-01-08T08:55:02Z,sign,timeout\n"
+    ran = run_on(earlier + run_of(10, 2, ms: 200), run_of(10, 2, ms: 200))
+    expect_verdict(ran, 0, [all_within])
+    expect_totals(
+      ran,
+      "81 requests, 1 timeout, 10 minutes compared, 61 requests outside the trial's minutes",
+      "20 requests, 0 timeouts, 10 minutes compared",
+    )
+  })
+}
