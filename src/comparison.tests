@@ -1,5 +1,5 @@
 import random
-import ./model { Row, log_of }
+import ./model { Minute, Row, log_of }
 import ./traffic { Batch, dealt, steady }
 
 fn verdict_on(trial: RequestLog) -> Verdict {
@@ -110,6 +110,37 @@ test "the order of the rows makes no difference" (current: List<Row>, trial: Lis
   shuffled_trial = generator.sample(trial, trial.size)
   expect compare(log_of(shuffled_current), log_of(shuffled_trial), policy)
     == compare(log_of(current), log_of(trial), policy)
+}
+
+test "the current release's requests outside the trial's minutes change only its totals" (
+  current: List<Row>,
+  trial: List<Row>,
+  others: List<Row>,
+  mix: Mix,
+  allowed: Allowance,
+  seed: Int,
+) {
+  policy = Policy {
+    required: [10, 50],
+    allowance: allowed,
+    mix,
+    min_beyond: 1,
+    min_minutes: 1,
+    resampling: Resampling { seed, count: 9, confidence: 60 },
+  }
+
+  // The minute that the trial lacks can come before, among or after its own.
+  gap: Minute = each(0, 1, 3)
+  inside = current.filter(row => row.minute != gap)
+  all = others.map(row => Row { ..row, minute: gap }) + inside
+  trial_log = log_of(trial.filter(row => row.minute != gap))
+  result = compare(log_of(all), trial_log, policy)
+  without = compare(log_of(inside), trial_log, policy)
+  expect Comparison { ..result, current: without.current } == without
+  expect result.current.minutes == without.current.minutes
+  expect result.current.unmatched_types == without.current.unmatched_types
+  expect result.current.requests == all.size
+  expect result.current.timeouts == all.count(row => row.micros is none)
 }
 
 test "a point's times and band match the model's" (
