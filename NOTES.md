@@ -1,7 +1,6 @@
 # Notes
 
 ## Open questions
-- **Should only the minutes that both releases share be compared?** Every row is used, and only the types are matched, so a busy or quiet hour can pass for a change in speed, with no warning. A trial that's 30% slower for an hour at night passes against the current release's whole day. One that's just as fast can fail if its sliver grows at the peak. Keeping only shared minutes would cure the first, but rule out comparing with an earlier day. The second needs the minutes to be weighted too.
 - **Should a percentage allowance be resampled with the band?** It's taken once, of the current release's observed time, so one bad minute there can move it either way. If that minute lifts p99 from 200 ms to 8 s, 10% is 800 ms, and a trial passes with a p99 of 590 ms. If it makes p99 a timeout, the allowance is 0, and a healthy trial can keep waiting even at 100%. The alternative is to judge each resample by its own time. A fixed allowance has neither trouble.
 - **Should the band be wider for short trials and for reruns?** A trial that's right at the allowance should pass 2.5% of the time. On made-up traffic with the least data that the defaults accept, it passed about 5% of the time at p50 and 8% at p99. Rerun every five minutes for two hours until it got a verdict, it passed 14% of the time at p50. Higher defaults would lower these, and delay each verdict.
 - **What are "equal proportions"?** They're taken to be equal between the releases: both are weighted to the current release's mix, which is what users really send. `--mix even` gives the other reading, in which every type has the same share.
@@ -18,8 +17,10 @@
 4. A different mix of requests never looks like a change in speed, and never hides one.
 5. A resample takes a minute whole or leaves it out.
 6. The same requests, options and seed give the same picture, in whatever order the rows come.
+7. The current release's requests outside the trial's minutes change nothing but its totals, where every request and timeout is still counted.
 
 ## Other rules
+- The trial's minutes are those in which its log has a request of any type. The current release's other requests are set aside before the types are matched, so a type that it has only in other minutes counts as one that it lacks. No trial request is set aside for its minute.
 - A percentile is the fastest response with at least that much of the weight at or below it. It's found with exact fractions, and is never interpolated.
 - The plot has p1 to p99, the tenths from there to p99.9, and any others that are required.
 - The count of requests beyond a percentile is how many times the release's heaviest request fits in the weight beyond it. With equal weights that's the plain count by rank, so ties and timeouts count. If a type is scarcer than its share, it's fewer.
@@ -29,7 +30,7 @@
 - A minute is a minute of the clock. Both releases get the same drawn minutes, and each resample is weighted to the same mix again.
 - If a resample misses a type altogether, that type's share counts at its worst for each edge of the band.
 - The band always includes the observed shift.
-- The totals of requests and timeouts are unweighted, and include types that couldn't be compared.
+- The totals of requests and timeouts are unweighted, and include the requests that weren't compared. The current release's line also says how many were set aside, if any were.
 - Times are rounded to a microsecond as they're read. From 10 ms up they're shown to a tenth, but the verdict uses the full value, so a band that's shown as equal to the allowance can be too slow.
 - A repeated row counts again, and a last line needs no line ending, so a log that's cut off inside a number is read as it stands. A quoted cell can span lines, so two stray quotes can hide the rows between them.
 - A row that can't be read stops the run, even if the fault is in a column that's ignored. So do repeating the column time, type or ms, naming one file as both releases, saving over an input, and asking for too few resamples for the confidence. A log with only a header means keep waiting.

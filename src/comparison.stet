@@ -20,9 +20,15 @@ pub data Policy {
   resampling: Resampling,
 }
 
-// `requests` and `timeouts` are plain counts of the whole log. `minutes` counts those with a
-// request of a type that both releases have.
-pub data Release { requests: Int, timeouts: Int, minutes: Int, unmatched_types: List<Text> }
+// `requests` and `timeouts` are plain counts of the whole log. A request is compared if it isn't
+// set aside, and both releases then have its type.
+pub data Release {
+  requests: Int,
+  timeouts: Int,
+  set_aside: Int,  // requests outside the trial's minutes
+  minutes: Int,    // those with a compared request
+  unmatched_types: List<Text>,
+}
 
 pub data Comparison {
   current: Release,
@@ -32,26 +38,31 @@ pub data Comparison {
   verdict: Verdict,
 }
 
-pub fn compare(current_log: RequestLog, trial_log: RequestLog, policy: Policy) -> Comparison {
-  // Each release's totals are of its own whole log, even the types that can't be compared.
-  claim result.current.requests == current_log.requests()
-  claim result.current.timeouts == current_log.timeouts()
+pub fn compare(take current_log: RequestLog, trial_log: RequestLog, policy: Policy) -> Comparison {
+  // Each release's totals are of its own whole log, even the requests that aren't compared.
+  claim result.current.requests == (old current_log).requests()
+  claim result.current.timeouts == (old current_log).timeouts()
   claim result.trial.requests == trial_log.requests()
   claim result.trial.timeouts == trial_log.timeouts()
 
+  // All the rest is about the current release's requests in the trial's minutes.
+  spec kept = (old current_log).during(trial_log)
+  claim result.current.set_aside == result.current.requests - kept.requests()
+  claim result.trial.set_aside == 0
+
   // Each release's counts come from its own log, and both are weighted to the same mix.
-  spec types = matching.shared_types(current_log, trial_log, policy.mix)
-  claim result.current.minutes == matching.minutes_of(current_log, types).size
+  spec types = matching.shared_types(kept, trial_log, policy.mix)
+  claim result.current.minutes == matching.minutes_of(kept, types).size
   claim result.trial.minutes == matching.minutes_of(trial_log, types).size
   claim every point in result.points {
-    is_count_beyond(point.current_beyond, current_log, types, point.percentile)
+    is_count_beyond(point.current_beyond, kept, types, point.percentile)
       and is_count_beyond(point.trial_beyond, trial_log, types, point.percentile)
   }
 
   // So do the times that are compared.
   claim every point in result.points {
     if point.reading is some(reading) {
-      is_percentile(reading.current, current_log, types, point.percentile)
+      is_percentile(reading.current, kept, types, point.percentile)
         and is_percentile(reading.trial, trial_log, types, point.percentile)
     }
   }
@@ -86,9 +97,9 @@ pub fn compare(current_log: RequestLog, trial_log: RequestLog, policy: Policy) -
   // A type that only one release has is named, and prevents a pass.
   claim every name: Text {
     result.current.unmatched_types.has(name)
-        == (current_log.by_type.has(name) and not trial_log.by_type.has(name))
+        == (kept.by_type.has(name) and not trial_log.by_type.has(name))
       and result.trial.unmatched_types.has(name)
-        == (trial_log.by_type.has(name) and not current_log.by_type.has(name))
+        == (trial_log.by_type.has(name) and not kept.by_type.has(name))
   }
 
   // The table has the required points of the plot, and they settle the verdict whenever they can.
@@ -97,14 +108,30 @@ pub fn compare(current_log: RequestLog, trial_log: RequestLog, policy: Policy) -
   claim every point in result.required_points { result.points.has(point) }
   claim (result.verdict is :passed)
     == (has_enough_minutes
-      and have_same_types(current_log, trial_log)
+      and have_same_types(kept, trial_log)
       and result.required_points.all(point => is_wholly_within(point)))
   claim (result.verdict is :failed)
     == (has_enough_minutes and result.required_points.any(point => is_wholly_above(point)))
 
-  matched = matching.match_mix(current_log, trial_log, policy.mix)
-  current = describe(current_log, matched.current_minute_count, matched.only_in_current)
-  trial = describe(trial_log, matched.trial_minute_count, matched.only_in_trial)
+  (requests, timeouts) = (current_log.request_count(), current_log.timeout_count())
+  kept_log = current_log.during(trial_log)
+  matched = matching.match_mix(kept_log, trial_log, policy.mix)
+  current = Release {
+    requests,
+    timeouts,
+    set_aside: requests - kept_log.request_count(),
+    minutes: matched.current_minute_count,
+    unmatched_types: matched.only_in_current,
+  }
+
+  trial = Release {
+    requests: trial_log.request_count(),
+    timeouts: trial_log.timeout_count(),
+    set_aside: 0,
+    minutes: matched.trial_minute_count,
+    unmatched_types: matched.only_in_trial,
+  }
+
   has_same_types = current.unmatched_types.is_empty() and trial.unmatched_types.is_empty()
   points = measure(matched, policy)
   required_points = policy.required.map(percentile => point_at(points, percentile))
@@ -145,10 +172,6 @@ spec fn has_shift_in_band(point: Point) -> Bool {
 spec fn does_no_harm(point: Point, asked: Allowance) -> Bool {
   reading = point.reading else return false
   asked.covers(reading.current, reading.trial)
-}
-
-fn describe(log: RequestLog, minutes: Int, unmatched_types: [Text]) -> Release {
-  Release { requests: log.request_count(), timeouts: log.timeout_count(), minutes, unmatched_types }
 }
 
 fn point_at(points: [Point], percentile: Percentile) -> Point {

@@ -74,8 +74,14 @@ test "a type that one release lacks prevents a pass but not a fail, and its time
   with_lost = dealt([Batch { count: 1000, ms: 100 }, lost])
   result = compare(steady(1000, 100), with_lost, traffic.policy)
   expect result.verdict == :keep_waiting
-  expect result.trial
-    == Release { requests: 1007, timeouts: 7, minutes: 10, unmatched_types: ["unknown"] }
+  expect result.trial == Release {
+    requests: 1007,
+    timeouts: 7,
+    set_aside: 0,
+    minutes: 10,
+    unmatched_types: ["unknown"],
+  }
+
   expect compare(with_lost, steady(1000, 100), traffic.policy).verdict == :keep_waiting
   expect verdict_on(dealt([Batch { count: 1000, ms: 200 }, lost])) == :failed
 }
@@ -139,6 +145,7 @@ test "the current release's requests outside the trial's minutes change only its
   expect Comparison { ..result, current: without.current } == without
   expect result.current.minutes == without.current.minutes
   expect result.current.unmatched_types == without.current.unmatched_types
+  expect result.current.set_aside == without.current.set_aside + others.size
   expect result.current.requests == all.size
   expect result.current.timeouts == all.count(row => row.micros is none)
 }
@@ -158,14 +165,15 @@ test "a point's times and band match the model's" (
     resampling: Resampling { seed, count: 19, confidence: 70 },
   }
 
-  shares = model.shares_of(current, trial, is_even: mix is :even)
+  kept = model.during(current, trial)
+  shares = model.shares_of(kept, trial, is_even: mix is :even)
   for point in compare(log_of(current), log_of(trial), policy).required_points {
     reading = point.reading else continue
-    before = model.percentile_of(current, shares, point.percentile, none)
+    before = model.percentile_of(kept, shares, point.percentile, none)
     after = model.percentile_of(trial, shares, point.percentile, none)
     expect (reading.current, reading.trial) == (model.response_of(before), model.response_of(after))
 
-    (low, high) = model.band_of(current, trial, shares, point.percentile, seed)
+    (low, high) = model.band_of(kept, trial, shares, point.percentile, seed)
     expect reading.band == Band {
       low: model.as_shift(min(low, model.shift_of(before, after, -model.endless))),
       high: model.as_shift(max(high, model.shift_of(before, after, model.endless))),

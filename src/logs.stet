@@ -47,6 +47,55 @@ pub fn RequestLog.timeout_count(self) -> Int {
   @by_type.map((_, requests) => requests.count(request => request.response is :timeout)).sum()
 }
 
+pub spec fn RequestLog.has_minute(self, minute: Int) -> Bool {
+  any _, requests in @by_type { requests.any(request => request.minute == minute) }
+}
+
+fn RequestLog.minutes(self) -> Set<Int> {
+  claim every minute: Int { result.has(minute) == @has_minute(minute) }
+
+  var minutes = Set<Int>()
+  for _, requests in @by_type {
+    invariant every minute: Int {
+      minutes.has(minute) == any name, done in @by_type {
+        not _rest.has(name) and done.any(request => request.minute == minute)
+      }
+    }
+
+    add_minutes(edit minutes, requests)
+  }
+
+  minutes
+}
+
+fn add_minutes(edit minutes: Set<Int>, requests: [Request]) {
+  claim every minute: Int {
+    minutes.has(minute)
+      == ((old minutes).has(minute) or requests.any(request => request.minute == minute))
+  }
+
+  for request in requests { _ = minutes.add(request.minute) }
+}
+
+// Keeps just the requests in minutes in which `other` has one, of any type.
+pub fn RequestLog.during(take self, other: RequestLog) -> RequestLog {
+  claim every name: Text {
+    result.of_type(name)
+      == (old self).of_type(name).filter(request => other.has_minute(request.minute))
+  }
+
+  minutes = other.minutes()
+  var by_type = take @by_type
+  for _, edit requests in by_type { requests.retain(request => minutes.has(request.minute)) }
+  prove every name: Text {
+    (by_type.get(name) else [])
+      == (old self).of_type(name).filter(request => minutes.has(request.minute))
+  }
+
+  by_type.retain((_, requests) => not requests.is_empty())
+  RequestLog { by_type }
+}
+
 pub type Problem = not_csv(csv.ErrorKind) | bad_header | bad_time | blank_type | bad_response
 
 pub fn Problem.message(self) -> Text {

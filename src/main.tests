@@ -76,9 +76,9 @@ test "a rare type's slowdown decides p75 only in the even mix" with scenarios {
 
 test "by default, a verdict takes ten minutes" with scenarios {
   with_tool(() => {
-    scenarios.write_file("nine", csv_of(1000, 100).replace("T09:09", "T09:08"))
-    expect code_of("current nine") == 3
-    expect code_of("current nine --min-minutes 9") == 0
+    (ten, nine) = (run_of(10, 4, ms: 100), run_of(9, 4, ms: 100))
+    expect run_on(ten, nine).exit_code == 3
+    expect run_on(ten, nine, "-p 50 --min-minutes 9").exit_code == 0
   })
 }
 

@@ -26,6 +26,11 @@ pub fn log_of(rows: [Row]) -> RequestLog {
   log
 }
 
+// The rows in minutes in which `others` has one.
+pub fn during(rows: [Row], others: [Row]) -> List<Row> {
+  rows.filter(row => others.any(other => other.minute == row.minute))
+}
+
 fn count_of(rows: [Row], kind: Kind) -> Int { rows.count(row => row.kind == kind) }
 
 // The kinds that both releases have, with their shares.

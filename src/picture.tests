@@ -38,7 +38,8 @@ test "each release's totals are beside its name" {
   current = dealt([Batch { count: 2000, ms: 100 }, Batch { count: 3, ms: none }], minutes: 12)
   trial = dealt([Batch { count: 1000, ms: 100 }, Batch { name: "new", count: 7, ms: none }])
   expect lines_of(page_of(current, trial).footnotes).first_items(2) == [
-    "Current | 2,003 requests, 3 timeouts, 12 minutes compared",
+    "Current | 2,003 requests, 3 timeouts, 10 minutes compared, "
+      + "332 requests outside the trial's minutes",
     "Trial | 1,007 requests, 7 timeouts, 10 minutes compared",
   ]
 }

@@ -81,11 +81,16 @@ fn counted(count: Int, noun: Str) -> Text {
 }
 
 pub fn totals(release: Release) -> Text {
-  [
+  var parts: List<Text> = [
     counted(release.requests, "request"),
     counted(release.timeouts, "timeout"),
     counted(release.minutes, "minute") + " compared",
-  ].join(", ")
+  ]
+  if release.set_aside > 0 {
+    parts.push(counted(release.set_aside, "request") + " outside the trial's minutes")
+  }
+
+  parts.join(", ")
 }
 
 // A sentence for each thing that stands in the way of a pass, or one to say that nothing does.

@@ -24,8 +24,10 @@ test "the summary gives the verdict, its reasons and the figures" {
 test "each reason to wait is given" {
   strays = ["a\n", "b", "c", "d", "e", "f"].map(name => Batch { name, count: 1, ms: 1 })
   trial = dealt(strays + [Batch { count: 1000, ms: none }], minutes: 1)
-  expect reasons(comparison.compare(steady(1000, none), trial, traffic.policy), traffic.policy) == [
+  result = comparison.compare(steady(10_000, none), trial, traffic.policy)
+  expect reasons(result, traffic.policy) == [
     "The band crosses the allowance at p50, p99.",
+    "The current release has 1 minute to resample, and needs 10.",
     "The trial release has 1 minute to resample, and needs 10.",
     `Only the trial release has "a�", "b", "c", "d", "e" and 1 more type, which can't be compared.`,
   ]
