@@ -222,3 +222,27 @@ test "a quiet hour before the trial counts only in the totals" with scenarios {
     )
   })
 }
+
+test "a current log that stops early gives no verdict" with scenarios {
+  with_tool(() => {
+    ran = run_on(run_of(10, 2, ms: 200), run_of(10, 2, ms: 260) + run_of(30, 2, ms: 130, from: 10))
+    expect_verdict(ran, 3, ["The current log misses the minutes of 60 of the trial's 80 requests."])
+  })
+}
+
+test "the current log has to cover 90% of the trial's requests" with scenarios {
+  with_tool(() => {
+    current = run_of(18, 2, ms: 100)
+    covered = run_on(current, run_of(20, 2, ms: 100))
+    expect_verdict(covered, 0, [all_within])
+    expect_totals(
+      covered,
+      "36 requests, 0 timeouts, 18 minutes compared",
+      "40 requests, 0 timeouts, 20 minutes compared",
+    )
+    expect_verdict(run_on(current, run_of(20, 2, ms: 130) + run_of(1, 1, ms: 130, from: 20)), 3, [
+      "The whole band is above the allowance at p50.",
+      "The current log misses the minutes of 5 of the trial's 41 requests.",
+    ])
+  })
+}
