@@ -45,6 +45,10 @@ pub fn compare(take current_log: RequestLog, trial_log: RequestLog, policy: Poli
   claim result.trial.requests == trial_log.requests()
   claim result.trial.timeouts == trial_log.timeouts()
 
+  // No pass or fail rests on a current log that misses the minutes of over 10% of the trial.
+  spec has_cover = 100 * trial_log.requests_during(old current_log) >= 90 * trial_log.requests()
+  claim if result.verdict is not :keep_waiting { has_cover }
+
   // All the rest is about the current release's requests in the trial's minutes.
   spec kept = (old current_log).during(trial_log)
   claim result.current.set_aside == result.current.requests - kept.requests()

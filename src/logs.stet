@@ -51,6 +51,10 @@ pub spec fn RequestLog.has_minute(self, minute: Int) -> Bool {
   any _, requests in @by_type { requests.any(request => request.minute == minute) }
 }
 
+pub spec fn RequestLog.requests_during(self, other: RequestLog) -> Int {
+  @by_type.values().sum(requests => requests.count(request => other.has_minute(request.minute)))
+}
+
 fn RequestLog.minutes(self) -> Set<Int> {
   claim every minute: Int { result.has(minute) == @has_minute(minute) }
 
