@@ -18,9 +18,11 @@
 5. A resample takes a minute whole or leaves it out.
 6. The same requests, options and seed give the same picture, in whatever order the rows come.
 7. The current release's requests outside the trial's minutes change nothing but its totals, where every request and timeout is still counted.
+8. There's no pass or fail unless the current log covers the trial.
 
 ## Other rules
 - The trial's minutes are those in which its log has a request of any type. The current release's other requests are set aside before the types are matched, so a type that it has only in other minutes counts as one that it lacks. No trial request is set aside for its minute.
+- The 90% that the current log has to cover is of all the trial's requests, and a request of any type covers its minute. A trial with no requests counts as covered.
 - A percentile is the fastest response with at least that much of the weight at or below it. It's found with exact fractions, and is never interpolated.
 - The plot has p1 to p99, the tenths from there to p99.9, and any others that are required.
 - The count of requests beyond a percentile is how many times the release's heaviest request fits in the weight beyond it. With equal weights that's the plain count by rank, so ties and timeouts count. If a type is scarcer than its share, it's fewer.

@@ -33,6 +33,7 @@ pub data Release {
 pub data Comparison {
   current: Release,
   trial: Release,
+  uncovered: Int,  // the trial's requests in minutes in which the current log has none
   points: List<Point>,
   required_points: List<Point>,
   verdict: Verdict,
@@ -46,7 +47,9 @@ pub fn compare(take current_log: RequestLog, trial_log: RequestLog, policy: Poli
   claim result.trial.timeouts == trial_log.timeouts()
 
   // No pass or fail rests on a current log that misses the minutes of over 10% of the trial.
-  spec has_cover = 100 * trial_log.requests_during(old current_log) >= 90 * trial_log.requests()
+  spec covered = trial_log.requests_during(old current_log)
+  spec has_cover = 100 * covered >= 90 * trial_log.requests()
+  claim result.uncovered == trial_log.requests() - covered
   claim if result.verdict is not :keep_waiting { has_cover }
 
   // All the rest is about the current release's requests in the trial's minutes.
@@ -107,7 +110,8 @@ pub fn compare(take current_log: RequestLog, trial_log: RequestLog, policy: Poli
   }
 
   // The table has the required points of the plot, and they settle the verdict whenever they can.
-  spec has_enough_minutes = min(result.current.minutes, result.trial.minutes) >= policy.min_minutes
+  spec has_enough_minutes =
+    has_cover and min(result.current.minutes, result.trial.minutes) >= policy.min_minutes
   claim result.required_points.map(point => point.percentile) == policy.required
   claim every point in result.required_points { result.points.has(point) }
   claim (result.verdict is :passed)
@@ -118,6 +122,7 @@ pub fn compare(take current_log: RequestLog, trial_log: RequestLog, policy: Poli
     == (has_enough_minutes and result.required_points.any(point => is_wholly_above(point)))
 
   (requests, timeouts) = (current_log.request_count(), current_log.timeout_count())
+  uncovered = trial_log.request_count() - trial_log.request_count_during(current_log)
   kept_log = current_log.during(trial_log)
   matched = matching.match_mix(kept_log, trial_log, policy.mix)
   current = Release {
@@ -141,11 +146,15 @@ pub fn compare(take current_log: RequestLog, trial_log: RequestLog, policy: Poli
   required_points = policy.required.map(percentile => point_at(points, percentile))
   decision = verdict.decide(
     required_points,
-    has_enough_minutes: min(current.minutes, trial.minutes) >= policy.min_minutes,
+    has_enough_minutes: is_covered(trial.requests, uncovered)
+      and min(current.minutes, trial.minutes) >= policy.min_minutes,
     has_same_types,
   )
-  Comparison { current, trial, points, required_points, verdict: decision }
+  Comparison { current, trial, uncovered, points, required_points, verdict: decision }
 }
+
+// The current log may miss the minutes of up to a tenth of the trial's requests.
+pub fn is_covered(trial_requests: Int, uncovered: Int) -> Bool { uncovered <= trial_requests / 10 }
 
 spec fn have_same_types(current: RequestLog, trial: RequestLog) -> Bool {
   (every name, _ in current.by_type { trial.by_type.has(name) })

@@ -150,6 +150,22 @@ test "the current release's requests outside the trial's minutes change only its
   expect result.current.timeouts == all.count(row => row.micros is none)
 }
 
+test "a type that can't be compared still gives its log a minute, and still needs cover" {
+  sign = Row { minute: 0, kind: :sign, micros: 1 }
+  (status, log_in) = (Row { ..sign, kind: :status }, Row { ..sign, kind: :log_in })
+  result = compare(
+    log_of([sign, Row { ..sign, minute: 1 }, Row { ..status, minute: 2 }]),
+    log_of([
+      sign,
+      Row { ..log_in, minute: 1 },
+      Row { ..sign, minute: 2 },
+      Row { ..log_in, minute: 3 },
+    ]),
+    traffic.policy,
+  )
+  expect (result.current.set_aside, result.current.minutes, result.uncovered) == (0, 2, 1)
+}
+
 test "a point's times and band match the model's" (
   current: List<Row>,
   trial: List<Row>,

@@ -81,6 +81,13 @@ fn add_minutes(edit minutes: Set<Int>, requests: [Request]) {
   for request in requests { _ = minutes.add(request.minute) }
 }
 
+pub fn RequestLog.request_count_during(self, other: RequestLog) -> Int {
+  claim result == @requests_during(other)
+
+  minutes = other.minutes()
+  @by_type.map((_, requests) => requests.count(request => minutes.has(request.minute))).sum()
+}
+
 // Keeps just the requests in minutes in which `other` has one, of any type.
 pub fn RequestLog.during(take self, other: RequestLog) -> RequestLog {
   claim every name: Text {

@@ -198,7 +198,7 @@ fn expect_totals(ran: CommandResult, current: Str, trial: Str) {
 
 fn is_in_picture(label: Str) -> Bool {
   saved = scenarios.read_file("plot.svg") else panic("no picture was saved")
-  saved.replace("&#39;", "'").contains(">{label}</text>")
+  saved.replace("&#39;", "'").replace("&quot;", `"`).contains(">{label}</text>")
 }
 
 test "a busy hour before the trial doesn't hide its slowdown" with scenarios {
@@ -243,6 +243,19 @@ test "the current log has to cover 90% of the trial's requests" with scenarios {
     expect_verdict(run_on(current, run_of(20, 2, ms: 130) + run_of(1, 1, ms: 130, from: 20)), 3, [
       "The whole band is above the allowance at p50.",
       "The current log misses the minutes of 5 of the trial's 41 requests.",
+    ])
+  })
+}
+
+test "an earlier day can't serve as the current log" with scenarios {
+  with_tool(() => {
+    today = run_of(10, 100, ms: 100)
+    expect_verdict(run_on(today.replace("01-08", "01-07"), today), 3, [
+      "Too few requests lie beyond p50: each release needs 10.",
+      "The current log misses the minutes of 1,000 of the trial's 1,000 requests.",
+      "The current release has 0 minutes to resample, and needs 10.",
+      "The trial release has 0 minutes to resample, and needs 10.",
+      `Only the trial release has "auth", which can't be compared.`,
     ])
   })
 }

@@ -112,6 +112,11 @@ pub fn reasons(result: Comparison, policy: Policy) -> List<Text> {
     sentences.push("Too few requests lie beyond {names}: each release needs {policy.min_beyond}.")
   }
 
+  if not comparison.is_covered(result.trial.requests, result.uncovered) {
+    (missed, all) = (result.uncovered.with_commas(), counted(result.trial.requests, "request"))
+    sentences.push("The current log misses the minutes of {missed} of the trial's {all}.")
+  }
+
   for (name, release) in [("current", result.current), ("trial", result.trial)] {
     if release.minutes < policy.min_minutes {
       minutes = counted(release.minutes, "minute")
