@@ -1,5 +1,5 @@
 import random
-import ./model { Minute, Row, log_of }
+import ./model { Minute, Row, Time, log_of }
 import ./traffic { Batch, dealt, steady }
 
 fn verdict_on(trial: RequestLog) -> Verdict {
@@ -194,6 +194,54 @@ test "a point's times and band match the model's" (
       low: model.as_shift(min(low, model.shift_of(before, after, -model.endless))),
       high: model.as_shift(max(high, model.shift_of(before, after, model.endless))),
     }
+  }
+}
+
+// Every minute has a speed of its own, and requests of two kinds. A few of them time out.
+fn uneven_rows(edit generator: random.Rng, slowest: Time) -> List<Row> {
+  var rows = List<Row>()
+  for minute in 0..=3 {
+    micros = generator.below(slowest + 1)
+    for _ in 0..=generator.below(4) {
+      rows.push(Row {
+        minute,
+        kind: if generator.below(4) == 0 { :status } else { :sign },
+        micros: if generator.below(16) == 0 { none } else { micros },
+      })
+    }
+  }
+
+  rows
+}
+
+test "a percentile is within a percentage only if enough resamples are, each by its own time" (
+  seed: Int,
+  mix: Mix,
+) {
+  percent = each(0, 50, 100, 300)
+  policy = Policy {
+    required: [25, 50, 75],
+    allowance: Allowance.read("{percent}%") else panic("not a percentage"),
+    mix,
+    min_beyond: 1,
+    min_minutes: 1,
+    resampling: Resampling { seed, count: 19, confidence: 70 },
+  }
+
+  var generator = random.new(seed)
+  current = uneven_rows(edit generator, 9)
+  trial = uneven_rows(edit generator, 4)
+  shares = model.shares_of(current, trial, is_even: mix is :even)
+  result = compare(log_of(current), log_of(trial), policy)
+  for point in result.required_points {
+    reading = point.reading else continue
+
+    // The band may leave out two of the 19 above its top.
+    is_often_over = model.count_over(current, trial, shares, point.percentile, seed, percent) > 2
+    expect (point.finding() is :within_allowance)
+      == (reading.band.high.rank() <= reading.allowed and not is_often_over)
+    expect (point.finding() is :too_slow) == (reading.band.low.rank() > reading.allowed)
+    if is_often_over { expect result.verdict != :passed }
   }
 }
 

@@ -93,6 +93,21 @@ pub fn as_shift(number: Int) -> Shift {
   if number == -endless { :endlessly_faster } else { :by(number) }
 }
 
+// Both releases' rows in each of 19 resamples.
+fn resamples_of(
+  current: [Row],
+  trial: [Row],
+  shares: [(Kind, Int)],
+  seed: Int,
+) -> List<(List<Row>, List<Row>)> {
+  minutes = minutes_in(current + trial, shares)
+  List.filled_by(19, index => {
+    var generator = random.stream(seed, index)
+    drawn = minutes.map(_ => minutes[generator.below(minutes.size)])
+    (resampled(current, drawn), resampled(trial, drawn))
+  })
+}
+
 // The edges of a 70% band from 19 resamples.
 pub fn band_of(
   current: [Row],
@@ -101,13 +116,8 @@ pub fn band_of(
   percentile: Percentile,
   seed: Int,
 ) -> (Int, Int) {
-  minutes = minutes_in(current + trial, shares)
   var lows = List<Int>(), highs = List<Int>()
-  for index in 0..19 {
-    var generator = random.stream(seed, index)
-    drawn = minutes.map(_ => minutes[generator.below(minutes.size)])
-    before = resampled(current, drawn)
-    after = resampled(trial, drawn)
+  for (before, after) in resamples_of(current, trial, shares, seed) {
     slowest_before = percentile_of(before, shares, percentile, none)
     fastest_before = percentile_of(before, shares, percentile, 0)
     slowest_after = percentile_of(after, shares, percentile, none)
@@ -117,4 +127,20 @@ pub fn band_of(
   }
 
   (lows.sorted()[2], highs.sorted()[16])
+}
+
+// In how many of the 19 resamples the trial is over `percent` slower than the current release.
+pub fn count_over(
+  current: [Row],
+  trial: [Row],
+  shares: [(Kind, Int)],
+  percentile: Percentile,
+  seed: Int,
+  percent: Int,
+) -> Int {
+  resamples_of(current, trial, shares, seed).count(((before, after)) => {
+    trial_time = percentile_of(after, shares, percentile, none) else return true
+    current_time = percentile_of(before, shares, percentile, 0) else return false
+    100 * trial_time > (100 + percent) * current_time
+  })
 }
