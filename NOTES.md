@@ -1,7 +1,6 @@
 # Notes
 
 ## Open questions
-- **Should a percentage allowance be resampled with the band?** It's taken once, of the current release's observed time, so one bad minute there can move it either way. If that minute lifts p99 from 200 ms to 8 s, 10% is 800 ms, and a trial passes with a p99 of 590 ms. If it makes p99 a timeout, the allowance is 0, and a healthy trial can keep waiting even at 100%. The alternative is to judge each resample by its own time. A fixed allowance has neither trouble.
 - **Should the band be wider for short trials and for reruns?** A trial that's right at the allowance should pass 2.5% of the time. On made-up traffic with the least data that the defaults accept, it passed about 5% of the time at p50 and 8% at p99. Rerun every five minutes for two hours until it got a verdict, it passed 14% of the time at p50. Higher defaults would lower these, and delay each verdict.
 - **What are "equal proportions"?** They're taken to be equal between the releases: both are weighted to the current release's mix, which is what users really send. `--mix even` gives the other reading, in which every type has the same share.
 - **What if a request type appears in only one release?** No weighting can match it. It's left out of the curve, is named, and prevents a pass, even if it's one request in 30,000. The other types can still fail the trial, even if they're 0.1% of the traffic. The alternative is to count the missing share at its worst, so that it matters only as much as it weighs.
@@ -19,6 +18,7 @@
 6. The same requests, options and seed give the same picture, in whatever order the rows come.
 7. The current release's requests outside the trial's minutes change nothing but its totals, where every request and timeout is still counted.
 8. There's no pass or fail unless the current log covers the trial.
+9. A trial that's slower than a percentage allows in more resamples than the band may leave out, at a required percentile, never passes.
 
 ## Other rules
 - The trial's minutes are those in which its log has a request of any type. The current release's other requests are set aside before the types are matched, so a type that it has only in other minutes counts as one that it lacks. No trial request is set aside for its minute.
@@ -28,9 +28,10 @@
 - The count of requests beyond a percentile is how many times the release's heaviest request fits in the weight beyond it. With equal weights that's the plain count by rank, so ties and timeouts count. If a type is scarcer than its share, it's fewer.
 - A band that touches the allowance is within it, and no speedup is too large.
 - Where only the trial's percentile is a timeout, no allowance covers it. Where both are, the shift is unknown, and that percentile can neither pass nor fail.
-- Where only the current release's percentile is a timeout, the trial counts as faster, but its band still has to be within the allowance.
+- Where only the current release's percentile is a timeout, the trial counts as faster, but its band still has to be within the allowance. A percentage of a timeout is 0.
+- A resample is over a percentage if its trial time is more than that much slower than its own current time. A timeout in the trial is always over, and otherwise a timeout in the current release never is. Too many that are over only turn `within` into `unclear`: the band, the allowance that's shown and `too slow` don't depend on them.
 - A minute is a minute of the clock. Both releases get the same drawn minutes, and each resample is weighted to the same mix again.
-- If a resample misses a type altogether, that type's share counts at its worst for each edge of the band.
+- If a resample misses a type altogether, that type's share counts at its worst for each edge of the band. For a percentage, it counts as for the band's top.
 - The band always includes the observed shift.
 - The totals of requests and timeouts are unweighted, and include the requests that weren't compared. The current release's line also says how many were set aside, if any were.
 - Times are rounded to a microsecond as they're read. From 10 ms up they're shown to a tenth, but the verdict uses the full value, so a band that's shown as equal to the allowance can be too slow.

@@ -20,6 +20,18 @@ pub fn Allowance.micros_over(self, current: Response) -> Int {
   }
 }
 
+// A fixed allowance is the same in every resample, so the band alone judges it.
+pub fn Allowance.is_over_percentage(self, current: Response, trial: Response) -> Bool {
+  claim result == (self is :relative(_) and not @covers(current, trial))
+
+  if self is :fixed(_) { return false }
+  match (current, trial) {
+    (_, :timeout) => true
+    (:timeout, :completed(_)) => false
+    (:completed(before), :completed(after)) => after - before > @micros_over(current)
+  }
+}
+
 // Whether `allowed` is the most whole microseconds that this allowance adds to a current response.
 pub spec fn Allowance.comes_to(self, allowed: Int, current: Response) -> Bool {
   match (self, current) {

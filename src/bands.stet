@@ -2,6 +2,7 @@
 // and its hiccups, so resampling them one by one would make the band too narrow.
 import parallel
 import random
+import ./allowance { Allowance }
 import ./matching { Matched }
 import ./percentiles { Percent, Percentile, whole }
 import ./response { Shift }
@@ -21,17 +22,38 @@ pub fn edge_place(count: ResampleCount, confidence: Confidence) -> Int {
   (count + 1) * (whole - confidence.units) / (2 * whole)
 }
 
-// Returns a band for each of the percentiles, which are sorted.
-pub fn resample(matched: Matched, wanted: [Percentile], resampling: Resampling) -> List<Band> {
+// What the resamples show at one percentile. It's often over if the trial is slower than a
+// percentage allows in more of them than the band may leave out above its top.
+pub data Spread { band: Band, is_often_over: Bool }
+
+// Each list has an item for each percentile. They're apart because that takes less memory.
+data Resample { shifts: List<Band>, is_over: List<Bool> }
+
+// Returns a spread for each of the percentiles, which are sorted.
+pub fn resample(
+  matched: Matched,
+  wanted: [Percentile],
+  resampling: Resampling,
+  allowed: Allowance,
+) -> List<Spread> {
   resamples = parallel.filled_by(resampling.count, index => {
     // Both releases get the same minutes, so that trouble which hit them both cancels out.
     draws = draw_minutes(matched.minute_count, resampling.seed, index)
     current = matched.current.percentiles(draws, wanted)
     trial = matched.trial.percentiles(draws, wanted)
-    List.filled_by(wanted.size, at => possible_shifts(current[at], trial[at]))
+    Resample {
+      shifts: List.filled_by(wanted.size, at => possible_shifts(current[at], trial[at])),
+      is_over: List.filled_by(wanted.size, at => {
+        allowed.is_over_percentage(current[at].fastest, trial[at].slowest)
+      }),
+    }
   })
 
-  List.filled_by(wanted.size, at => central_band(resamples.map(shifts => shifts[at]), resampling))
+  List.filled_by(wanted.size, at => Spread {
+    band: central_band(resamples.map(each => each.shifts[at]), resampling),
+    is_often_over: resamples.count(each => each.is_over[at])
+      >= edge_place(resampling.count, resampling.confidence),
+  })
 }
 
 // Draws as many minutes as there are, with replacement, and returns how often each came up.

@@ -1,6 +1,6 @@
 // Compares two releases, from their requests to the verdict.
 import ./allowance { Allowance }
-import ./bands { Band, Resampling }
+import ./bands { Resampling, Spread }
 import ./logs { RequestLog }
 import ./matching { Matched, Mix }
 import ./percentiles { Percentile }
@@ -226,7 +226,7 @@ fn measure(matched: Matched, policy: Policy) -> List<Point> {
   once = List.filled(matched.minute_count, u32(1))
   current = matched.current.percentiles(once, wanted)
   trial = matched.trial.percentiles(once, wanted)
-  resampled = bands.resample(matched, wanted, policy.resampling)
+  resampled = bands.resample(matched, wanted, policy.resampling, policy.allowance)
 
   var points = List<Point>()
   for at, percentile in wanted {
@@ -246,12 +246,13 @@ fn measure(matched: Matched, policy: Policy) -> List<Point> {
 }
 
 // The band is stretched over the observed shift, so that no luck in resampling can overrule it.
-fn reading_of(current: Response, trial: Response, resampled: Band, allowed: Allowance) -> Reading {
+fn reading_of(current: Response, trial: Response, spread: Spread, allowed: Allowance) -> Reading {
   observed = bands.possible_shifts(Bounds.exactly(current), Bounds.exactly(trial))
   Reading {
     current,
     trial,
-    band: resampled.widened_to(observed),
+    band: spread.band.widened_to(observed),
     allowed: allowed.micros_over(current),
+    is_often_over: spread.is_often_over,
   }
 }

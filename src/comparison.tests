@@ -1,4 +1,5 @@
 import random
+import ./bands { Band }
 import ./model { Minute, Row, Time, log_of }
 import ./traffic { Batch, dealt, steady }
 
@@ -241,6 +242,7 @@ test "a percentile is within a percentage only if enough resamples are, each by 
     expect (point.finding() is :within_allowance)
       == (reading.band.high.rank() <= reading.allowed and not is_often_over)
     expect (point.finding() is :too_slow) == (reading.band.low.rank() > reading.allowed)
+    expect reading.is_often_over == is_often_over
     if is_often_over { expect result.verdict != :passed }
   }
 }

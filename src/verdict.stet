@@ -3,8 +3,14 @@ import ./bands { Band }
 import ./percentiles { Percentile }
 import ./response { Response, Shift }
 
-// `allowed` is the allowed slowdown, in microseconds.
-pub data Reading { current: Response, trial: Response, band: Band, allowed: Int }
+// `allowed` is the allowed slowdown, in microseconds. `is_often_over` is as in a Spread.
+pub data Reading {
+  current: Response,
+  trial: Response,
+  band: Band,
+  allowed: Int,
+  is_often_over: Bool,
+}
 
 pub fn Reading.shift(self) -> Shift? { response.shift(@current, @trial) }
 
@@ -22,8 +28,15 @@ fn exceeds(shift: Shift, allowed: Int) -> Bool {
   }
 }
 
+// The band is within the allowance only thanks to the current release's slower minutes.
+pub fn Point.depends_on_slow_minutes(self) -> Bool {
+  reading = @reading else return false
+  reading.is_often_over and not exceeds(reading.band.high, reading.allowed)
+}
+
 pub fn Point.finding(self) -> Finding {
   reading = @reading else return :too_few
+  if @depends_on_slow_minutes() { return :unclear }
   if not exceeds(reading.band.high, reading.allowed) { return :within_allowance }
   if exceeds(reading.band.low, reading.allowed) { :too_slow } else { :unclear }
 }
@@ -40,9 +53,10 @@ pub fn decide(required: [Point], has_enough_minutes: Bool, has_same_types: Bool)
   if is_all_within and has_same_types { :passed } else { :keep_waiting }
 }
 
-// The point is drawn, and even the top of its band is within the allowance.
+// The point is drawn, even the top of its band is within the allowance, and it isn't often over.
 pub spec fn is_wholly_within(point: Point) -> Bool {
   reading = point.reading else return false
+  if reading.is_often_over { return false }
   reading.band.high is :endlessly_faster
     or (reading.band.high is :by(most) and most <= reading.allowed)
 }

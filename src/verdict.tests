@@ -4,6 +4,7 @@ fn point_with(low: Shift, high: Shift, allowed: Int = 10) -> Point {
     trial: :completed(1),
     band: Band { low, high },
     allowed,
+    is_often_over: false,
   }
 
   Point { percentile: 50, current_beyond: 99, trial_beyond: 99, reading }

@@ -100,15 +100,19 @@ pub fn reasons(result: Comparison, policy: Policy) -> List<Text> {
   }
 
   var sentences = List<Text>()
-  if percentiles_with(result, :too_slow) is some(names) {
+  if percentiles_with(result, point => point.finding() is :too_slow) is some(names) {
     sentences.push("The whole band is above the allowance at {names}.")
   }
 
-  if percentiles_with(result, :unclear) is some(names) {
+  if percentiles_with(result, has_crossing_band) is some(names) {
     sentences.push("The band crosses the allowance at {names}.")
   }
 
-  if percentiles_with(result, :too_few) is some(names) {
+  if percentiles_with(result, point => point.depends_on_slow_minutes()) is some(names) {
+    sentences.push("The allowance at {names} depends on the current release's slower minutes.")
+  }
+
+  if percentiles_with(result, point => point.finding() is :too_few) is some(names) {
     sentences.push("Too few requests lie beyond {names}: each release needs {policy.min_beyond}.")
   }
 
@@ -134,8 +138,12 @@ pub fn reasons(result: Comparison, policy: Policy) -> List<Text> {
   sentences
 }
 
-fn percentiles_with(result: Comparison, finding: Finding) -> Text? {
-  points = result.required_points.filter(point => point.finding() == finding)
+fn has_crossing_band(point: Point) -> Bool {
+  point.finding() is :unclear and not point.depends_on_slow_minutes()
+}
+
+fn percentiles_with(result: Comparison, is_listed: fn(Point) -> Bool) -> Text? {
+  points = result.required_points.filter(is_listed)
   if points.is_empty() { return none }
   points.map(point => percentile_name(point.percentile)).join(", ")
 }

@@ -1,3 +1,4 @@
+import ./logs
 import ./traffic { Batch, dealt, steady }
 
 test "times keep their microseconds only when they're short" {
@@ -39,5 +40,24 @@ test "a reason to wait names the release that it's about" {
   expect reasons(comparison.compare(current, steady(1000, 1), traffic.policy), traffic.policy) == [
     "The current release has 9 minutes to resample, and needs 10.",
     `Only the current release has "old", which can't be compared.`,
+  ]
+}
+
+test "each unclear percentile is listed under its own reason" {
+  // The current release's last minute is bad, and the trial's first has some timeouts.
+  var current = dealt([Batch { count: 900, ms: 200 }], minutes: 9), trial = steady(1000, 590)
+  for _ in 0..100 {
+    current.add("sign", logs.Request { minute: 9, response: :completed(8_000_000) })
+  }
+
+  for _ in 0..8 {
+    trial.add("sign", logs.Request { minute: 0, response: :timeout })
+  }
+
+  policy = Policy { ..traffic.policy, required: [50, 92, 95, 99], allowance: :relative(10) }
+  expect reasons(comparison.compare(current, trial, policy), policy) == [
+    "The whole band is above the allowance at p50.",
+    "The band crosses the allowance at p99.",
+    "The allowance at p92, p95 depends on the current release's slower minutes.",
   ]
 }
