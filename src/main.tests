@@ -290,3 +290,28 @@ test "despite one bad minute, a trial may touch the percentage or a fixed allowa
     expect_verdict(run_on(current, run_of(12, 4, ms: 590), "{options} -a 390ms"), 0, [all_within])
   })
 }
+
+// One busy minute, and a stray request in each of the next nine.
+fn bunched(busy: Int, ms: Int) -> Text { run_of(1, busy, ms) + run_of(9, 1, ms, from: 1) }
+
+test "stray requests don't make up a release's minutes" with scenarios {
+  with_tool(() => {
+    even = run_of(10, 4, ms: 100)
+    for busy in [50, 1000] {
+      expect_verdict(run_on(even, bunched(busy, ms: 100)), 3, [
+        "The trial release's requests are bunched: they're worth 1 minute, and it needs 10.",
+      ])
+    }
+
+    ran = run_on(bunched(20, ms: 50), even)
+    expect_verdict(ran, 3, [
+      "The whole band is above the allowance at p50.",
+      "The current release's requests are bunched: they're worth 2 minutes, and it needs 10.",
+    ])
+    expect_totals(
+      ran,
+      "29 requests, 0 timeouts, 10 minutes compared",
+      "40 requests, 0 timeouts, 10 minutes compared",
+    )
+  })
+}
