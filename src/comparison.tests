@@ -1,6 +1,6 @@
 import random
 import ./bands { Band }
-import ./model { Minute, Row, Time, log_of }
+import ./model { Kind, Minute, Row, Time, log_of }
 import ./traffic { Batch, dealt, steady }
 
 fn verdict_on(trial: RequestLog) -> Verdict {
@@ -196,6 +196,42 @@ test "a point's times and band match the model's" (
       high: model.as_shift(max(high, model.shift_of(before, after, model.endless))),
     }
   }
+}
+
+type Crowd = Int where 1 <= it <= 12
+
+fn rows_of(crowds: [(Minute, Kind, Crowd)], micros: Time) -> List<Row> {
+  crowds.flat_map(((minute, kind, size)) => List.filled(size, Row { minute, kind, micros }))
+}
+
+test "a clear result is a verdict just if it's covered, and both logs' minutes are worth enough" (
+  current_crowds: [(Minute, Kind, Crowd); 8],
+  trial_crowds: [(Minute, Kind, Crowd); 6],
+  is_slower: Bool,
+) {
+  policy = Policy {
+    ..traffic.policy,
+    required: [10],
+    allowance: :fixed(0),
+    min_beyond: 1,
+    min_minutes: each(1, 2, 3, 4),
+    resampling: Resampling { seed: 1, count: 9, confidence: 50 },
+  }
+
+  current = rows_of(current_crowds, 1)
+  trial = rows_of(trial_crowds, if is_slower { 9 } else { 0 })
+  kept = model.during(current, trial)
+  shares = model.shares_of(kept, trial, is_even: false)
+  worths = (model.worth_of(kept, shares), model.worth_of(trial, shares))
+  is_enough = min(worths.0, worths.1) >= policy.min_minutes
+    and 10 * model.during(trial, current).size >= 9 * trial.size
+  has_same_types = (kept + trial).all(row => shares.any(share => share.0 == row.kind))
+
+  result = compare(log_of(current), log_of(trial), policy)
+  finding = result.required_points[0].finding()
+  expect (result.verdict is :failed) == (is_enough and finding is :too_slow)
+  expect (result.verdict is :passed)
+    == (is_enough and has_same_types and finding is :within_allowance)
 }
 
 // Every minute has a speed of its own, and requests of two kinds. A few of them time out.

@@ -45,6 +45,15 @@ pub fn minutes_in(rows: [Row], shares: [(Kind, Int)]) -> List<Int> {
   })
 }
 
+// Tries each worth for the nearest, from the highest down, so that a half goes up.
+pub fn worth_of(rows: [Row], shares: [(Kind, Int)]) -> Int {
+  compared = rows.filter(row => shares.any(share => share.0 == row.kind))
+  if compared.is_empty() { return 0 }
+  squares = [0, 1, 2, 3].sum(minute => compared.count(row => row.minute == minute).pow(2))
+  [4, 3, 2, 1, 0].min_by(worth => (worth * squares - compared.size.pow(2)).abs())
+    else panic("the list isn't empty")
+}
+
 // Writes out all of a minute's rows for each time that it's drawn.
 pub fn resampled(rows: [Row], drawn_minutes: [Int]) -> List<Row> {
   drawn_minutes.flat_map(minute => rows.filter(row => row.minute == minute))
