@@ -2,7 +2,7 @@
 import ./allowance { Allowance }
 import ./bands { Resampling, Spread }
 import ./logs { RequestLog }
-import ./matching { Matched, Mix }
+import ./matching { Matched, Mix, is_worth }
 import ./percentiles { Percentile }
 import ./response { Response }
 import ./samples { Bounds, SharedType, is_count_beyond, is_percentile }
@@ -27,6 +27,7 @@ pub data Release {
   timeouts: Int,
   set_aside: Int,  // requests outside the trial's minutes
   minutes: Int,    // those with a compared request
+  worth: Int,      // what those minutes are worth, which is less if the requests are bunched
   unmatched_types: List<Text>,
 }
 
@@ -61,6 +62,8 @@ pub fn compare(take current_log: RequestLog, trial_log: RequestLog, policy: Poli
   spec types = matching.shared_types(kept, trial_log, policy.mix)
   claim result.current.minutes == matching.minutes_of(kept, types).size
   claim result.trial.minutes == matching.minutes_of(trial_log, types).size
+  claim is_worth(result.current.worth, matching.minutes_of(kept, types).values())
+  claim is_worth(result.trial.worth, matching.minutes_of(trial_log, types).values())
   claim every point in result.points {
     is_count_beyond(point.current_beyond, kept, types, point.percentile)
       and is_count_beyond(point.trial_beyond, trial_log, types, point.percentile)
@@ -111,7 +114,7 @@ pub fn compare(take current_log: RequestLog, trial_log: RequestLog, policy: Poli
 
   // The table has the required points of the plot, and they settle the verdict whenever they can.
   spec has_enough_minutes =
-    has_cover and min(result.current.minutes, result.trial.minutes) >= policy.min_minutes
+    has_cover and min(result.current.worth, result.trial.worth) >= policy.min_minutes
   claim result.required_points.map(point => point.percentile) == policy.required
   claim every point in result.required_points { result.points.has(point) }
   claim (result.verdict is :passed)
@@ -130,6 +133,7 @@ pub fn compare(take current_log: RequestLog, trial_log: RequestLog, policy: Poli
     timeouts,
     set_aside: requests - kept_log.request_count(),
     minutes: matched.current_minute_count,
+    worth: matched.current_worth,
     unmatched_types: matched.only_in_current,
   }
 
@@ -138,16 +142,25 @@ pub fn compare(take current_log: RequestLog, trial_log: RequestLog, policy: Poli
     timeouts: trial_log.timeout_count(),
     set_aside: 0,
     minutes: matched.trial_minute_count,
+    worth: matched.trial_worth,
     unmatched_types: matched.only_in_trial,
   }
 
   has_same_types = current.unmatched_types.is_empty() and trial.unmatched_types.is_empty()
   points = measure(matched, policy)
+  prove every point in points {
+    is_count_beyond(point.current_beyond, kept, types, point.percentile)
+  }
+
+  prove if types.is_empty() {
+    every point in points { point.reading is none }
+  }
+
   required_points = policy.required.map(percentile => point_at(points, percentile))
   decision = verdict.decide(
     required_points,
     has_enough_minutes: is_covered(trial.requests, uncovered)
-      and min(current.minutes, trial.minutes) >= policy.min_minutes,
+      and min(current.worth, trial.worth) >= policy.min_minutes,
     has_same_types,
   )
   Comparison { current, trial, uncovered, points, required_points, verdict: decision }

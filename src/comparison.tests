@@ -80,6 +80,7 @@ test "a type that one release lacks prevents a pass but not a fail, and its time
     timeouts: 7,
     set_aside: 0,
     minutes: 10,
+    worth: 10,
     unmatched_types: ["unknown"],
   }
 
@@ -145,6 +146,7 @@ test "the current release's requests outside the trial's minutes change only its
   without = compare(log_of(inside), trial_log, policy)
   expect Comparison { ..result, current: without.current } == without
   expect result.current.minutes == without.current.minutes
+  expect result.current.worth == without.current.worth
   expect result.current.unmatched_types == without.current.unmatched_types
   expect result.current.set_aside == without.current.set_aside + others.size
   expect result.current.requests == all.size
@@ -228,6 +230,7 @@ test "a clear result is a verdict just if it's covered, and both logs' minutes a
   has_same_types = (kept + trial).all(row => shares.any(share => share.0 == row.kind))
 
   result = compare(log_of(current), log_of(trial), policy)
+  expect (result.current.worth, result.trial.worth) == worths
   finding = result.required_points[0].finding()
   expect (result.verdict is :failed) == (is_enough and finding is :too_slow)
   expect (result.verdict is :passed)

@@ -1,4 +1,6 @@
 // Gives both releases the same mix of request types, and the same numbering of minutes.
+part proofs/matching
+
 import ./logs { RequestLog }
 import ./samples { Sample, SharedType }
 
@@ -11,20 +13,29 @@ pub data Matched {
   minute_count: Size,  // of minutes in which either sample has a request
   current_minute_count: Size,
   trial_minute_count: Size,
+  current_worth: Int,
+  trial_worth: Int,
   only_in_current: List<Text>,
   only_in_trial: List<Text>,
 }
 
 pub fn match_mix(current: RequestLog, trial: RequestLog, mix: Mix) -> Matched {
+  spec compared = shared_types(current, trial, mix)
+  claim result.current.is_of(current, compared) and result.trial.is_of(trial, compared)
+  claim result.current_worth <= result.current_minute_count
+  claim result.trial_worth <= result.trial_minute_count
+
   types = shared_types(current, trial, mix)
   (current_minutes, trial_minutes) = (minutes_of(current, types), minutes_of(trial, types))
-  minutes = current_minutes.union(trial_minutes).keys().sorted()
+  minutes = Set.of(current_minutes.keys() + trial_minutes.keys()).keys().sorted()
   Matched {
     current: Sample(current, types, minutes),
     trial: Sample(trial, types, minutes),
     minute_count: minutes.size,
     current_minute_count: current_minutes.size,
     trial_minute_count: trial_minutes.size,
+    current_worth: worth_of(current_minutes.values()),
+    trial_worth: worth_of(trial_minutes.values()),
     only_in_current: types_missing_from(trial, current),
     only_in_trial: types_missing_from(current, trial),
   }
@@ -60,17 +71,58 @@ fn types_missing_from(log: RequestLog, other: RequestLog) -> List<Text> {
   other.by_type.keys().filter(name => not log.by_type.has(name)).sorted()
 }
 
-pub fn minutes_of(log: RequestLog, types: [SharedType]) -> Set<Int> {
+// The minutes in which the log has requests of these types, and how many it has in each.
+pub fn minutes_of(log: RequestLog, types: [SharedType]) -> Map<Int, Int> {
   claim every minute: Int {
     result.has(minute)
       == types.any(each => log.of_type(each.name).any(request => request.minute == minute))
   }
 
-  var minutes = Set<Int>()
-  for request_type in types {
+  claim every minute: Int { (result.get(minute) else 0) == count_in(minute, log, types) }
+
+  var minutes = Map<Int, Int>()
+  for at, request_type in types {
+    invariant every minute: Int {
+      (minutes.get(minute) else 0) == count_in(minute, log, types[..at])
+    }
+
     requests = log.by_type.get(request_type.name) else panic("both releases have a shared type")
-    for request in requests { _ = minutes.add(request.minute) }
+    for done, request in requests {
+      invariant every minute: Int {
+        (minutes.get(minute) else 0)
+          == count_in(minute, log, types[..at])
+            + requests[..done].count(each => each.minute == minute)
+      }
+
+      minutes.get_or_insert(request.minute, 0) += 1
+    }
   }
 
   minutes
+}
+
+spec fn count_in(minute: Int, log: RequestLog, types: [SharedType]) -> Int {
+  types.sum(each => log.of_type(each.name).count(request => request.minute == minute))
+}
+
+// How many equally busy minutes are as good as minutes with these counts of requests.
+fn worth_of(counts: [Int]) -> Int {
+  claim is_worth(result, counts)
+  claim result <= counts.size
+
+  proof even_is_worth_most(counts)
+  total = i128(counts.sum())
+  squares = counts.sum(count => i128(count) * count)
+  if squares == 0 { return 0 }
+  Int((2 * total * total + squares) / (2 * squares))
+}
+
+// Whether `worth` is the whole number nearest to the square of the counts' sum over the sum of
+// their squares, with a half going up.
+pub spec fn is_worth(worth: Int, counts: [Int]) -> Bool {
+  opaque
+
+  squares = counts.sum(count => count * count)
+  if squares == 0 { return worth == 0 }
+  (2 * worth - 1) * squares <= 2 * counts.sum() * counts.sum() < (2 * worth + 1) * squares
 }

@@ -56,3 +56,12 @@ test "a type that only one release has is named, and its minutes aren't counted"
   expect matched.only_in_trial == ["log_in"]
   expect (matched.current_minute_count, matched.trial_minute_count) == (2, 1)
 }
+
+test "minutes are worth the nearest whole number, and a half goes up" {
+  expect worth_of([]) == 0
+  expect worth_of([7, 7, 7]) == 3
+  expect worth_of([4, 1]) == 1           // 1.47
+  expect worth_of([3, 1]) == 2           // 1.6
+  expect worth_of([4, 2, 2, 2, 2]) == 5  // 4.5
+  expect worth_of([5_000_000_000, 5_000_000_000]) == 2
+}

@@ -127,6 +127,12 @@ pub fn reasons(result: Comparison, policy: Policy) -> List<Text> {
       sentences.push(
         "The {name} release has {minutes} to resample, and needs {policy.min_minutes}."
       )
+    } else if release.worth < policy.min_minutes {
+      worth = counted(release.worth, "minute")
+      sentences.push(
+        "The {name} release's requests are bunched: "
+          + "they're worth {worth}, and it needs {policy.min_minutes}."
+      )
     }
 
     if not release.unmatched_types.is_empty() {
