@@ -36,17 +36,13 @@ pub fn resample(
   resampling: Resampling,
   allowed: Allowance,
 ) -> List<Spread> {
+  claim result.size == wanted.size
+  claim every at, spread in result {
+    spread.is_often_over == is_often_over(matched, wanted, at, resampling, allowed)
+  }
+
   resamples = parallel.filled_by(resampling.count, index => {
-    // Both releases get the same minutes, so that trouble which hit them both cancels out.
-    draws = draw_minutes(matched.minute_count, resampling.seed, index)
-    current = matched.current.percentiles(draws, wanted)
-    trial = matched.trial.percentiles(draws, wanted)
-    Resample {
-      shifts: List.filled_by(wanted.size, at => possible_shifts(current[at], trial[at])),
-      is_over: List.filled_by(wanted.size, at => {
-        allowed.is_over_percentage(current[at].fastest, trial[at].slowest)
-      }),
-    }
+    one_resample(matched, wanted, resampling.seed, index, allowed)
   })
 
   List.filled_by(wanted.size, at => Spread {
@@ -54,6 +50,52 @@ pub fn resample(
     is_often_over: resamples.count(each => each.is_over[at])
       >= edge_place(resampling.count, resampling.confidence),
   })
+}
+
+// Whether too many resamples are over at `wanted[at]`. Above its top, a 95% band may leave out k of
+// n resamples if (k + 1) / (n + 1) is at most 2.5%.
+pub spec fn is_often_over(
+  matched: Matched,
+  wanted: [Percentile],
+  at: Int,
+  resampling: Resampling,
+  allowed: Allowance,
+) -> Bool {
+  opaque
+
+  over = range_list(0, resampling.count).count(index => {
+    one_resample(matched, wanted, resampling.seed, index, allowed).is_over.get(at) == true
+  })
+
+  200_000 * (over + 1) > (resampling.count + 1) * (100_000 - resampling.confidence.units)
+}
+
+fn one_resample(
+  matched: Matched,
+  wanted: [Percentile],
+  seed: Int,
+  index: Int,
+  allowed: Allowance,
+) -> Resample {
+  spec drawn = draw_minutes(matched.minute_count, seed, index)
+  spec before = matched.current.percentiles(drawn, wanted)
+  spec after = matched.trial.percentiles(drawn, wanted)
+  claim result.is_over.size == wanted.size
+  claim every at, is_over in result.is_over {
+    is_over
+      == (allowed is :relative(_) and not allowed.covers(before[at].fastest, after[at].slowest))
+  }
+
+  // Both releases get the same minutes, so that trouble which hit them both cancels out.
+  draws = draw_minutes(matched.minute_count, seed, index)
+  current = matched.current.percentiles(draws, wanted)
+  trial = matched.trial.percentiles(draws, wanted)
+  Resample {
+    shifts: List.filled_by(wanted.size, at => possible_shifts(current[at], trial[at])),
+    is_over: List.filled_by(wanted.size, at => {
+      allowed.is_over_percentage(current[at].fastest, trial[at].slowest)
+    }),
+  }
 }
 
 // Draws as many minutes as there are, with replacement, and returns how often each came up.

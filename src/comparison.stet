@@ -81,6 +81,7 @@ pub fn compare(take current_log: RequestLog, trial_log: RequestLog, policy: Poli
   claim every point in result.points { is_drawn_if_supported(point, policy) }
   claim every point in result.points { is_judged_by(point, policy.allowance) }
   claim every point in result.points { has_shift_in_band(point) }
+  claim have_own_resamples(result.points, matching.match_mix(kept, trial_log, policy.mix), policy)
 
   claim if result.verdict is :passed {
     every percentile in policy.required {
@@ -185,6 +186,20 @@ spec fn is_judged_by(point: Point, asked: Allowance) -> Bool {
   asked.comes_to(reading.allowed, reading.current)
 }
 
+// A point is often over, and so can't pass, exactly if too many of its own resamples are over.
+spec fn have_own_resamples(points: [Point], matched: Matched, policy: Policy) -> Bool {
+  opaque
+
+  wanted = percentiles.plotted(policy.required)
+  every at, point in points {
+    wanted.get(at) == point.percentile
+      and if point.reading is some(reading) {
+        reading.is_often_over
+          == bands.is_often_over(matched, wanted, at, policy.resampling, policy.allowance)
+      }
+  }
+}
+
 // Where both releases time out, the shift could be anything, and the band says so.
 spec fn has_shift_in_band(point: Point) -> Bool {
   reading = point.reading else return true
@@ -227,6 +242,7 @@ fn measure(matched: Matched, policy: Policy) -> List<Point> {
   claim every point in result { is_drawn_if_supported(point, policy) }
   claim every point in result { is_judged_by(point, policy.allowance) }
   claim every point in result { has_shift_in_band(point) }
+  claim have_own_resamples(result, matched, policy)
   claim every point in result {
     if is_wholly_within(point) { does_no_harm(point, policy.allowance) }
   }
