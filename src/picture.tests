@@ -23,7 +23,10 @@ fn between(text: Str, start: Str, end: Str) -> Text {
 data Page { heading: Text, legend: Text, figures: Text, footnotes: Text }
 
 fn page_of(current: RequestLog, trial: RequestLog, policy: Policy = traffic.policy) -> Page {
-  picture = draw(comparison.compare(current, trial, policy), policy)
+  sections_of(draw(comparison.compare(current, trial, policy), policy))
+}
+
+fn sections_of(picture: Str) -> Page {
   [_, top, _, key, rows, bottom] = picture.split_text("<g ").list() else panic("five sections")
   Page { heading: top, legend: key, figures: rows, footnotes: bottom }
 }
@@ -122,16 +125,17 @@ const character_widths: List<Int> = [
   222, 833, 556, 556, 556, 556, 333, 500, 278, 556, 500, 722, 500, 500, 500, 334, 260, 334, 584,
 ]
 
+fn width_of(words: Str, font_size: F64) -> F64 {
+  shown =
+    words.replace("&quot;", `"`).replace("&lt;", "<").replace("&gt;", ">").replace("&amp;", "&")
+  font_size * F64(shown.bytes.sum(byte => character_widths[byte - ' '])) / 1000.0
+}
+
 // Where the longest line of reasons ends, when only the trial has types with these ASCII names.
 fn end_of_reasons(names: [Text]) -> F64 {
   trial = dealt(names.map(name => Batch { name, count: 1, ms: 1 }))
-  widths = lines_of(page_of(steady(0, 1), trial).heading)[2..].map(line => {
-    shown =
-      line.replace("&quot;", `"`).replace("&lt;", "<").replace("&gt;", ">").replace("&amp;", "&")
-    shown.bytes.sum(byte => character_widths[byte - ' '])
-  })
-
-  left + 14.0 * F64(widths.max() else panic("there's always a reason")) / 1000.0
+  widths = lines_of(page_of(steady(0, 1), trial).heading)[2..].map(line => width_of(line, 14.0))
+  left + (widths.max_by(each => each) else panic("there's always a reason"))
 }
 
 test "types that are named in capitals aren't cut off at the edge of the page" {
@@ -152,6 +156,37 @@ test "the reasons fit the page, whatever their names are made of" (
   runs: [(Printable, NameSize); 5],
 ) {
   expect end_of_reasons(runs.map(((byte, size)) => "{Char(byte)}".repeat(size))) <= right
+}
+
+test "the reasons and totals are all there and fit, with billions of requests and every percentile" {
+  policy = Policy { ..traffic.policy, required: percentiles.plotted([]), min_minutes: 100_000 }
+  many = 99_999_999_999
+  var result = comparison.compare(steady(10_000, 100), steady(10_000, 100), policy)
+  result.uncovered = many
+  result.current = comparison.Release {
+    requests: many,
+    timeouts: many,
+    set_aside: many,
+    minutes: 999_999,
+    worth: 99_999,
+    unmatched_types: [],
+  }
+
+  result.trial = comparison.Release { ..result.current, set_aside: 0 }
+  for edit point in result.required_points {
+    if edit point.reading is some(reading) { reading.is_often_over = true }
+  }
+
+  page = sections_of(draw(result, policy))
+  reasons = wording.reasons(result, policy)
+  lines = lines_of(page.heading)
+  expect reasons.size == 4 and lines[2..].join(" ") == reasons.join(" ")
+  expect lines[2..].all(line => left + width_of(line, 14.0) <= right)
+
+  totals = wording.totals(result.current)
+  expect lines_of(page.footnotes)[0] == "Current | {totals}"
+  expect pixels(between(page.footnotes, "class='totals' x='", "'")) + width_of(totals, 13.0)
+    <= right
 }
 
 test "the legend and the footnote give the policy" {
