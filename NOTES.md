@@ -1,12 +1,7 @@
 # Notes
 
 ## Open questions
-- **Should the band be wider for short trials and for reruns?** A trial that's right at the allowance should pass 2.5% of the time. On made-up traffic with the least data that the defaults accept, it passed about 5% of the time at p50 and 8% at p99. Rerun every five minutes for two hours until it got a verdict, it passed 14% of the time at p50. Higher defaults would lower these, and delay each verdict.
-- **What are "equal proportions"?** They're taken to be equal between the releases: both are weighted to the current release's mix, which is what users really send. `--mix even` gives the other reading, in which every type has the same share.
-- **What if a request type appears in only one release?** No weighting can match it. It's left out of the curve, is named, and prevents a pass, even if it's one request in 30,000. The other types can still fail the trial, even if they're 0.1% of the traffic. The alternative is to count the missing share at its worst, so that it matters only as much as it weighs.
-- **When is it a fail?** The spec only defines a pass. It's a fail when the whole band is above the allowance at a required percentile. Whatever is neither is "keep waiting".
-- **Does a low percentile need requests below it too?** "Beyond" is taken to mean slower, so p1 is drawn from 11 requests, and can pass if it's required, though it's just the fastest of them.
-- **What are the service's numbers?** The spec gives none. The defaults are an allowance of 10% at p50, p90, p95 and p99, a 95% band, and 10 requests beyond a percentile.
+None.
 
 ## Rules that must always hold
 1. A trial never passes unless the whole band is within the allowance at every required percentile, and never fails unless the whole band is above it at one of them.
@@ -20,9 +15,15 @@
 9. A trial that's slower than a percentage allows in more resamples than the band may leave out, at a required percentile, never passes.
 
 ## Other rules
+- "Equal proportions" means equal between the releases: both are weighted to the current release's mix in the trial's minutes. With `--mix even`, every type has the same share.
+- A request type that only one release has is left out of the curve, is named, and prevents a pass, however rare it is. The other types can still fail the trial, however little of the traffic they are.
+- It's a fail when the whole band is above the allowance at a required percentile. Whatever is neither a pass nor a fail is "keep waiting".
+- "Beyond" means slower, so a low percentile needs no requests below it. p1 is drawn from 11 requests, and can pass.
+- The band isn't widened for a short trial or for reruns. With the least data that the defaults accept, a trial that's right at the allowance passes more often than the confidence suggests, and more often still if it's rerun until it gets a verdict.
+- The defaults are an allowance of 10% at p50, p90, p95 and p99, a 95% band, 10 requests beyond a percentile, and minutes that are worth 10.
 - The trial's minutes are those in which its log has a request of any type. The current release's other requests are set aside before the types are matched, so a type that it has only in other minutes counts as one that it lacks. No trial request is set aside for its minute.
 - The 90% that the current log has to cover is of all the trial's requests, and a request of any type covers its minute. A trial with no requests counts as covered.
-- A release's minutes and their worth come from its compared requests: those that aren't set aside, of types that both releases have. They're counted without weights. A worth of exactly a half rounds up, and no requests are worth 0. "Minutes compared" is the plain count, and a reason only calls the requests bunched if that count is enough.
+- A release's minutes and their worth come from its compared requests: those that aren't set aside, of types that both releases have. They're counted without weights. In rounding the worth, a half goes up, and no requests are worth 0. "Minutes compared" is the plain count, and a reason only calls the requests bunched if that count is enough.
 - A percentile is the fastest response with at least that much of the weight at or below it. It's found with exact fractions, and is never interpolated.
 - The plot has p1 to p99, the tenths from there to p99.9, and any others that are required.
 - The count of requests beyond a percentile is how many times the release's heaviest request fits in the weight beyond it. With equal weights that's the plain count by rank, so ties and timeouts count. If a type is scarcer than its share, it's fewer.
