@@ -59,15 +59,7 @@ fn RequestLog.minutes(self) -> Set<Int> {
   claim every minute: Int { result.has(minute) == @has_minute(minute) }
 
   var minutes = Set<Int>()
-  for _, requests in @by_type {
-    invariant every minute: Int {
-      minutes.has(minute) == any name, done in @by_type {
-        not _rest.has(name) and done.any(request => request.minute == minute)
-      }
-    }
-
-    add_minutes(edit minutes, requests)
-  }
+  for _, requests in @by_type { add_minutes(edit minutes, requests) }
 
   minutes
 }

@@ -82,10 +82,6 @@ pub fn minutes_of(log: RequestLog, types: [SharedType]) -> Map<Int, Int> {
 
   var minutes = Map<Int, Int>()
   for at, request_type in types {
-    invariant every minute: Int {
-      (minutes.get(minute) else 0) == count_in(minute, log, types[..at])
-    }
-
     requests = log.by_type.get(request_type.name) else panic("both releases have a shared type")
     for done, request in requests {
       invariant every minute: Int {

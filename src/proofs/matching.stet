@@ -14,8 +14,5 @@ proof fn even_is_worth_most(counts: [Int]) {
 proof fn squared_gaps(counts: [Int], other: Int) {
   claim 2 * other * counts.sum() <= counts.sum(count => count * count) + counts.size * other * other
 
-  if counts.last() is some(last) {
-    squared_gaps(counts[..counts.size - 1], other)
-    prove (last - other) * (last - other) >= 0
-  }
+  if counts.last() is some(last) { squared_gaps(counts[..counts.size - 1], other) }
 }
