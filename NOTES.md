@@ -22,6 +22,7 @@ None.
 - The band isn't widened for a short trial or for reruns. With the least data that the defaults accept, a trial that's right at the allowance passes more often than the confidence suggests, and more often still if it's rerun until it gets a verdict.
 - The defaults are an allowance of 10% at p50, p90, p95 and p99, a 95% band, 10 requests beyond a percentile, and minutes that are worth 10.
 - The trial's minutes are those in which its log has a request of any type. The current release's other requests are set aside before the types are matched, so a type that it has only in other minutes counts as one that it lacks. No trial request is set aside for its minute.
+- Minutes aren't weighted. One stray trial request brings in all the current release's requests in its minute, so a trickle through a busy hour can still hide a slowdown.
 - The 90% that the current log has to cover is of all the trial's requests, and a request of any type covers its minute. A trial with no requests counts as covered.
 - A release's minutes and their worth come from its compared requests: those that aren't set aside, of types that both releases have. They're counted without weights. In rounding the worth, a half goes up, and no requests are worth 0. "Minutes compared" is the plain count, and a reason only calls the requests bunched if that count is enough.
 - A percentile is the fastest response with at least that much of the weight at or below it. It's found with exact fractions, and is never interpolated.
