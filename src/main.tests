@@ -184,11 +184,13 @@ fn run_on(current: Str, trial: Str, options: Str = "-p 50") -> CommandResult {
   run_command("current.csv trial.csv -o plot.svg {options}")
 }
 
-// The summary has just these reasons, and the picture has them too.
+// The summary has just these reasons, and so does the picture, where a long one is wrapped.
 fn expect_verdict(ran: CommandResult, code: Int, reasons: [Str]) {
   expect ran.exit_code == code and ran.stdout == ""
   expect ran.stderr.cut_text("\n\n").0.lines()[1..] == reasons
-  for reason in reasons { expect is_in_picture(reason) }
+  labels = saved_picture().lines().filter(line => line.starts_with("<text class='reason' "))
+  shown = labels.filter_map(label => label.trim_suffix("</text>").cut('>').1)
+  expect shown.join(" ") == reasons.join(" ")
 }
 
 fn expect_totals(ran: CommandResult, current: Str, trial: Str) {
@@ -196,9 +198,11 @@ fn expect_totals(ran: CommandResult, current: Str, trial: Str) {
   expect is_in_picture(current) and is_in_picture(trial)
 }
 
-fn is_in_picture(label: Str) -> Bool {
+fn is_in_picture(label: Str) -> Bool { saved_picture().contains(">{label}</text>") }
+
+fn saved_picture() -> Text {
   saved = scenarios.read_file("plot.svg") else panic("no picture was saved")
-  saved.replace("&#39;", "'").replace("&quot;", `"`).contains(">{label}</text>")
+  saved.replace("&#39;", "'").replace("&quot;", `"`)
 }
 
 test "a busy hour before the trial doesn't hide its slowdown" with scenarios {
@@ -313,5 +317,79 @@ test "stray requests don't make up a release's minutes" with scenarios {
       "29 requests, 0 timeouts, 10 minutes compared",
       "40 requests, 0 timeouts, 10 minutes compared",
     )
+  })
+}
+
+fn share_changed(clock: Str, trial: Int, current: Int) -> Text {
+  "The trial's share of traffic changed: before 2027-01-08T{clock}:00Z, "
+    + "it had {trial}% of its requests, and the current release {current}%."
+}
+
+const too_slow = "The whole band is above the allowance at p50."
+
+test "a slow trial that's ramped up at a quiet time waits, and each stage alone fails"
+    with scenarios {
+  with_tool(() => {
+    current = run_of(30, 5, ms: 200) + run_of(10, 5, ms: 100, from: 30)
+    (early, late) = (run_of(30, 1, ms: 260), run_of(10, 30, ms: 130, from: 30))
+    expect_verdict(run_on(current, early + late), 3, [
+      "The trial's share of traffic changed: before 2027-01-08T09:30:00Z, "
+        + "it had 9% of its requests, and the current release 75%.",
+    ])
+    for stage in [early, late] { expect_verdict(run_on(current, stage), 1, [too_slow]) }
+  })
+}
+
+test "a healthy trial that's ramped up at the peak waits, and each stage alone passes"
+    with scenarios {
+  with_tool(() => {
+    current = run_of(30, 5, ms: 100) + run_of(10, 5, ms: 200, from: 30)
+    (early, late) = (run_of(30, 2, ms: 100), run_of(10, 40, ms: 200, from: 30))
+    expect_verdict(run_on(current, early + late), 3, [too_slow, share_changed("09:30", 13, 75)])
+    for stage in [early, late] { expect_verdict(run_on(current, stage), 0, [all_within]) }
+  })
+}
+
+test "a gap of a tenth is no change of share, but one more request makes it one" with scenarios {
+  with_tool(() => {
+    current = run_of(20, 25, ms: 100)
+    rising = run_of(10, 20, ms: 100) + run_of(10, 30, ms: 100, from: 10)
+    expect_verdict(run_on(current, rising), 0, [all_within])
+
+    falling = run_of(10, 30, ms: 100) + run_of(10, 20, ms: 100, from: 10)
+    expect_verdict(run_on(current, falling), 0, [all_within])
+    expect_verdict(run_on(current, falling + run_of(1, 1, ms: 100)), 3, [
+      share_changed("09:10", 60, 50),
+    ])
+  })
+}
+
+test "with 100 requests, the gap may be 0.2 and no more" with scenarios {
+  with_tool(() => {
+    current = run_of(20, 10, ms: 100)
+    trial = run_of(10, 3, ms: 130) + run_of(10, 7, ms: 130, from: 10)
+    expect_verdict(run_on(current, trial), 1, [too_slow])
+    expect_verdict(run_on(current, trial + run_of(1, 1, ms: 130, from: 10)), 3, [
+      too_slow,
+      share_changed("09:10", 30, 50),
+    ])
+  })
+}
+
+test "the earlier of two equal gaps is given, in UTC, and 12.5% goes up" with scenarios {
+  with_tool(() => {
+    current = run_of(30, 5, ms: 100).replace("Z", "+02:00")
+    trial = (run_of(30, 2, ms: 100) + run_of(10, 10, ms: 100, from: 10)).replace("Z", "+02:00")
+    expect_verdict(run_on(current, trial), 3, [share_changed("07:10", 13, 33)])
+  })
+}
+
+test "a burst of a type that isn't compared is no change of share" with scenarios {
+  with_tool(() => {
+    burst = run_of(5, 30, ms: 50, from: 15).replace("auth", "enroll")
+    expect_verdict(run_on(run_of(20, 10, ms: 100), run_of(20, 5, ms: 130) + burst), 1, [
+      too_slow,
+      `Only the trial release has "enroll", which can't be compared.`,
+    ])
   })
 }
