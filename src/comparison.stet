@@ -6,6 +6,7 @@ import ./matching { Matched, Mix, is_worth }
 import ./percentiles { Percentile }
 import ./response { Response }
 import ./samples { Bounds, SharedType, is_count_beyond, is_percentile }
+import ./traffic_share
 import ./verdict { Point, Reading, Verdict, is_wholly_above, is_wholly_within }
 import ./weights { Positive }
 
@@ -76,6 +77,12 @@ pub fn compare(take current_log: RequestLog, trial_log: RequestLog, policy: Poli
         and is_percentile(reading.trial, trial_log, types, point.percentile)
     }
   }
+
+  // There's no pass or fail if the trial's share of traffic changed.
+  spec current_counts = matching.minutes_of(kept, types)
+  spec trial_counts = matching.minutes_of(trial_log, types)
+  spec is_steady = not traffic_share.has_changed(current_counts, trial_counts)
+  claim if result.verdict is not :keep_waiting { is_steady }
 
   // A percentile is drawn exactly when both releases have enough requests beyond it.
   claim every point in result.points { is_drawn_if_supported(point, policy) }

@@ -2,6 +2,7 @@ import random
 import ./bands { Band }
 import ./model { Kind, Minute, Row, Time, log_of }
 import ./traffic { Batch, dealt, steady }
+import ./wording
 
 fn verdict_on(trial: RequestLog) -> Verdict {
   compare(steady(5000, 100), trial, traffic.policy).verdict
@@ -206,7 +207,7 @@ fn rows_of(crowds: [(Minute, Kind, Crowd)], micros: Time) -> List<Row> {
   crowds.flat_map(((minute, kind, size)) => List.filled(size, Row { minute, kind, micros }))
 }
 
-test "a clear result is a verdict just if it's covered, and both logs' minutes are worth enough" (
+test "a clear result is a verdict just if it's covered and steady, in minutes worth enough" (
   current_crowds: [(Minute, Kind, Crowd); 8],
   trial_crowds: [(Minute, Kind, Crowd); 6],
   is_slower: Bool,
@@ -227,6 +228,7 @@ test "a clear result is a verdict just if it's covered, and both logs' minutes a
   worths = (model.worth_of(kept, shares), model.worth_of(trial, shares))
   is_enough = min(worths.0, worths.1) >= policy.min_minutes
     and 10 * model.during(trial, current).size >= 9 * trial.size
+    and model.share_change(kept, trial, shares) is none
   has_same_types = (kept + trial).all(row => shares.any(share => share.0 == row.kind))
 
   result = compare(log_of(current), log_of(trial), policy)
@@ -235,6 +237,121 @@ test "a clear result is a verdict just if it's covered, and both logs' minutes a
   expect (result.verdict is :failed) == (is_enough and finding is :too_slow)
   expect (result.verdict is :passed)
     == (is_enough and has_same_types and finding is :within_allowance)
+}
+
+// Each kind has up to `most` requests in each minute, but some kinds and minutes are left out.
+fn crowded_rows(edit generator: random.Rng, most: Int, micros: Time) -> List<Row> {
+  kinds = Kind.all.filter(_ => generator.below(4) > 0)
+  var rows = List<Row>()
+  for minute in 0..=3 {
+    if generator.below(8) == 0 { continue }
+    for kind in kinds {
+      rows.grow_by(generator.below(most + 1), Row { minute, kind, micros })
+    }
+  }
+
+  generator.shuffle(edit rows)
+  rows
+}
+
+test "a change of share prevents a verdict, and is reported just as the model finds it" (
+  seed: Int,
+  mix: Mix,
+  is_slower: Bool,
+) {
+  policy = Policy {
+    required: [10],
+    allowance: :fixed(0),
+    mix,
+    min_beyond: 1,
+    min_minutes: 1,
+    resampling: Resampling { seed, count: 9, confidence: 50 },
+  }
+
+  // The square root sets the limit below 400 requests, and the tenth above.
+  most = each(10, 50, 250)
+  var generator = random.new(seed)
+  current = crowded_rows(edit generator, most, 1)
+  trial = crowded_rows(edit generator, most, if is_slower { 9 } else { 0 })
+  kept = model.during(current, trial)
+  change = model.share_change(kept, trial, model.shares_of(kept, trial, is_even: mix is :even))
+
+  result = compare(log_of(current), log_of(trial), policy)
+  reasons = wording.reasons(result, policy).filter(reason => reason.contains("share of traffic"))
+  if change is some((minute, current_percent, trial_percent)) {
+    expect result.verdict == :keep_waiting
+    expect reasons == [
+      "The trial's share of traffic changed: before 1970-01-01T00:0{minute + 1}:00Z, it had "
+        + "{trial_percent}% of its requests, and the current release {current_percent}%.",
+    ]
+  } else {
+    expect reasons.is_empty()
+  }
+}
+
+type StageMinutes = Int where 10 <= it <= 30
+type Ramp = Int where 3 <= it <= 10
+type Load = Int where 1 <= it <= 4
+
+// A stage of a rollout, in which the current release takes 100 ms for each unit of `load`.
+data Stage { minutes: StageMinutes, load: Load }
+
+fn RequestLog.add_crowd(edit self, minute: Int, count: Int, ms: Int) {
+  for _ in 0..count {
+    @add("sign", logs.Request { minute, response: :completed(ms * 1000) })
+  }
+}
+
+fn RequestLog.add_stage(edit self, start: Int, stage: Stage, per_minute: Int, base_ms: Int) {
+  for minute in start..start + stage.minutes {
+    @add_crowd(minute, per_minute, stage.load * base_ms)
+  }
+}
+
+test "a rollout that's ramped up or down waits, and each stage gets the verdict it deserves" (
+  stages: [Stage; 2],
+  ramp: Ramp,
+  is_ramped_up: Bool,
+  is_slower: Bool,
+) {
+  policy = Policy { ..traffic.policy, required: [50], allowance: :relative(10) }
+  rates = if is_ramped_up { [5, 5 * ramp] } else { [5 * ramp, 5] }
+  (trial_ms, deserved) = if is_slower { (130, Verdict.failed) } else { (100, Verdict.passed) }
+  var current = RequestLog(), trial = RequestLog()
+  for at, stage in stages {
+    current.add_stage(30 * at, stage, 10, 100)
+    trial.add_stage(30 * at, stage, rates[at], trial_ms)
+  }
+
+  expect compare(current, trial, policy).verdict == :keep_waiting
+  for at, stage in stages {
+    var cut = RequestLog()
+    cut.add_stage(30 * at, stage, rates[at], trial_ms)
+    expect compare(current, cut, policy).verdict == deserved
+  }
+}
+
+test "a steady share gets its verdict, however the traffic rises and falls" (
+  crowds: [Crowd; 12],
+  is_slower: Bool,
+) {
+  policy = Policy {
+    ..traffic.policy,
+    required: [50],
+    allowance: :relative(10),
+    min_beyond: 1,
+    min_minutes: 1,
+  }
+
+  (trial_ms, deserved) = if is_slower { (130, Verdict.failed) } else { (100, Verdict.passed) }
+  var current = RequestLog(), trial = RequestLog()
+  for minute, crowd in crowds {
+    load = if crowd > 6 { 2 } else { 1 }
+    current.add_crowd(minute, 3 * crowd * crowd, load * 100)
+    trial.add_crowd(minute, crowd * crowd, load * trial_ms)
+  }
+
+  expect compare(current, trial, policy).verdict == deserved
 }
 
 // Every minute has a speed of its own, and requests of two kinds. A few of them time out.

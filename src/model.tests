@@ -45,13 +45,43 @@ pub fn minutes_in(rows: [Row], shares: [(Kind, Int)]) -> List<Int> {
   })
 }
 
+fn compared_rows(rows: [Row], shares: [(Kind, Int)]) -> List<Row> {
+  rows.filter(row => shares.any(share => share.0 == row.kind))
+}
+
 // Tries each worth for the nearest, from the highest down, so that a half goes up.
 pub fn worth_of(rows: [Row], shares: [(Kind, Int)]) -> Int {
-  compared = rows.filter(row => shares.any(share => share.0 == row.kind))
+  compared = compared_rows(rows, shares)
   if compared.is_empty() { return 0 }
   squares = [0, 1, 2, 3].sum(minute => compared.count(row => row.minute == minute).pow(2))
   [4, 3, 2, 1, 0].min_by(worth => (worth * squares - compared.size.pow(2)).abs())
     else panic("the list isn't empty")
+}
+
+// If the trial's share of traffic changed, this is the minute with the gap, and the percentages
+// that the current release and the trial had had by its end.
+pub fn share_change(current: [Row], trial: [Row], shares: [(Kind, Int)]) -> (Int, Int, Int)? {
+  (before, after) = (compared_rows(current, shares), compared_rows(trial, shares))
+  if shares.is_empty() { return none }
+  whole = before.size * after.size
+  parts =
+    [0, 1, 2, 3].map(minute => (minute, part_of(before, minute, whole), part_of(after, minute, whole)))
+  (widest, current_part, trial_part) = parts.sorted_by(part => -(part.1 - part.2).abs())[0]
+  gap = (current_part - trial_part).abs()
+  if 10 * gap <= whole or gap.pow(2) * min(before.size, after.size) <= (2 * whole).pow(2) {
+    return none
+  }
+
+  (widest, percent_of(current_part, whole), percent_of(trial_part, whole))
+}
+
+fn part_of(rows: [Row], last_minute: Int, whole: Int) -> Int {
+  rows.count(row => row.minute <= last_minute) * whole / rows.size
+}
+
+// Counts the halfway marks that the part has reached.
+fn percent_of(part: Int, whole: Int) -> Int {
+  List.filled_by(100, percent => 2 * percent + 1).count(halves => halves * whole <= 200 * part)
 }
 
 // Writes out all of a minute's rows for each time that it's drawn.
