@@ -13,6 +13,7 @@ None.
 7. The current release's requests outside the trial's minutes change nothing but its totals, where every request and timeout is still counted.
 8. There's no pass or fail unless the current log covers the trial, and each release's minutes are worth the minimum.
 9. A trial that's slower than a percentage allows in more resamples than the band may leave out, at a required percentile, never passes.
+10. There's no pass or fail if the trial's share of traffic changed.
 
 ## Other rules
 - "Equal proportions" means equal between the releases: both are weighted to the current release's mix in the trial's minutes. With `--mix even`, every type has the same share.
@@ -22,7 +23,8 @@ None.
 - The band isn't widened for a short trial or for reruns. With the least data that the defaults accept, a trial that's right at the allowance passes more often than the confidence suggests, and more often still if it's rerun until it gets a verdict.
 - The defaults are an allowance of 10% at p50, p90, p95 and p99, a 95% band, 10 requests beyond a percentile, and minutes that are worth 10.
 - The trial's minutes are those in which its log has a request of any type. The current release's other requests are set aside before the types are matched, so a type that it has only in other minutes counts as one that it lacks. No trial request is set aside for its minute.
-- Minutes aren't weighted. One stray trial request brings in all the current release's requests in its minute, so a trickle through a busy hour can still hide a slowdown.
+- Minutes aren't weighted. One stray trial request brings in all the current release's requests in its minute.
+- The gap that shows a change of share is taken over all the compared types together. The trial's requests in minutes that the current log misses count too, so a current log that stops early can also be reported as a change of share.
 - The 90% that the current log has to cover is of all the trial's requests, and a request of any type covers its minute. A trial with no requests counts as covered.
 - A release's minutes and their worth come from its compared requests: those that aren't set aside, of types that both releases have. They're counted without weights. In rounding the worth, a half goes up, and no requests are worth 0. "Minutes compared" is the plain count, and a reason only calls the requests bunched if that count is enough.
 - A percentile is the fastest response with at least that much of the weight at or below it. It's found with exact fractions, and is never interpolated.

@@ -6,7 +6,7 @@ import ./matching { Matched, Mix, is_worth }
 import ./percentiles { Percentile }
 import ./response { Response }
 import ./samples { Bounds, SharedType, is_count_beyond, is_percentile }
-import ./traffic_share
+import ./traffic_share { ShareChange }
 import ./verdict { Point, Reading, Verdict, is_wholly_above, is_wholly_within }
 import ./weights { Positive }
 
@@ -36,6 +36,7 @@ pub data Comparison {
   current: Release,
   trial: Release,
   uncovered: Int,  // the trial's requests in minutes in which the current log has none
+  share_change: ShareChange?,
   points: List<Point>,
   required_points: List<Point>,
   verdict: Verdict,
@@ -83,6 +84,10 @@ pub fn compare(take current_log: RequestLog, trial_log: RequestLog, policy: Poli
   spec trial_counts = matching.minutes_of(trial_log, types)
   spec is_steady = not traffic_share.has_changed(current_counts, trial_counts)
   claim if result.verdict is not :keep_waiting { is_steady }
+  claim (result.share_change is none) == is_steady
+  claim if result.share_change is some(change) {
+    traffic_share.is_first_widest(change, current_counts, trial_counts)
+  }
 
   // A percentile is drawn exactly when both releases have enough requests beyond it.
   claim every point in result.points { is_drawn_if_supported(point, policy) }
@@ -122,7 +127,7 @@ pub fn compare(take current_log: RequestLog, trial_log: RequestLog, policy: Poli
 
   // The table has the required points of the plot, and they settle the verdict whenever they can.
   spec has_enough_minutes =
-    has_cover and min(result.current.worth, result.trial.worth) >= policy.min_minutes
+    has_cover and is_steady and min(result.current.worth, result.trial.worth) >= policy.min_minutes
   claim result.required_points.map(point => point.percentile) == policy.required
   claim every point in result.required_points { result.points.has(point) }
   claim (result.verdict is :passed)
@@ -168,10 +173,19 @@ pub fn compare(take current_log: RequestLog, trial_log: RequestLog, policy: Poli
   decision = verdict.decide(
     required_points,
     has_enough_minutes: is_covered(trial.requests, uncovered)
+      and matched.share_change is none
       and min(current.worth, trial.worth) >= policy.min_minutes,
     has_same_types,
   )
-  Comparison { current, trial, uncovered, points, required_points, verdict: decision }
+  Comparison {
+    current,
+    trial,
+    uncovered,
+    share_change: matched.share_change,
+    points,
+    required_points,
+    verdict: decision,
+  }
 }
 
 // The current log may miss the minutes of up to a tenth of the trial's requests.

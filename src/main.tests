@@ -230,7 +230,10 @@ test "a quiet hour before the trial counts only in the totals" with scenarios {
 test "a current log that stops early gives no verdict" with scenarios {
   with_tool(() => {
     ran = run_on(run_of(10, 2, ms: 200), run_of(10, 2, ms: 260) + run_of(30, 2, ms: 130, from: 10))
-    expect_verdict(ran, 3, ["The current log misses the minutes of 60 of the trial's 80 requests."])
+    expect_verdict(ran, 3, [
+      "The current log misses the minutes of 60 of the trial's 80 requests.",
+      share_changed("09:10", 25, 100),
+    ])
   })
 }
 
@@ -301,15 +304,22 @@ fn bunched(busy: Int, ms: Int) -> Text { run_of(1, busy, ms) + run_of(9, 1, ms, 
 test "stray requests don't make up a release's minutes" with scenarios {
   with_tool(() => {
     even = run_of(10, 4, ms: 100)
-    for busy in [50, 1000] {
+    for (busy, percent) in [(50, 85), (1000, 99)] {
       expect_verdict(run_on(even, bunched(busy, ms: 100)), 3, [
+        share_changed("09:01", percent, 10),
         "The trial release's requests are bunched: they're worth 1 minute, and it needs 10.",
       ])
     }
 
+    expect_verdict(run_on(bunched(50, ms: 100), bunched(50, ms: 100)), 3, [
+      "The current release's requests are bunched: they're worth 1 minute, and it needs 10.",
+      "The trial release's requests are bunched: they're worth 1 minute, and it needs 10.",
+    ])
+
     ran = run_on(bunched(20, ms: 50), even)
     expect_verdict(ran, 3, [
       "The whole band is above the allowance at p50.",
+      share_changed("09:01", 10, 69),
       "The current release's requests are bunched: they're worth 2 minutes, and it needs 10.",
     ])
     expect_totals(

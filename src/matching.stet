@@ -3,6 +3,7 @@ part proofs/matching
 
 import ./logs { RequestLog }
 import ./samples { Sample, SharedType }
+import ./traffic_share { ShareChange }
 
 // The mix that both are weighted to: the current release's, or the same share for every type.
 pub type Mix = current | even
@@ -15,6 +16,7 @@ pub data Matched {
   trial_minute_count: Size,
   current_worth: Int,
   trial_worth: Int,
+  share_change: ShareChange?,
   only_in_current: List<Text>,
   only_in_trial: List<Text>,
 }
@@ -36,6 +38,7 @@ pub fn match_mix(current: RequestLog, trial: RequestLog, mix: Mix) -> Matched {
     trial_minute_count: trial_minutes.size,
     current_worth: worth_of(current_minutes.values()),
     trial_worth: worth_of(trial_minutes.values()),
+    share_change: traffic_share.find_change(current_minutes, trial_minutes),
     only_in_current: types_missing_from(trial, current),
     only_in_trial: types_missing_from(current, trial),
   }

@@ -64,8 +64,9 @@ pub fn share_change(current: [Row], trial: [Row], shares: [(Kind, Int)]) -> (Int
   (before, after) = (compared_rows(current, shares), compared_rows(trial, shares))
   if shares.is_empty() { return none }
   whole = before.size * after.size
-  parts =
-    [0, 1, 2, 3].map(minute => (minute, part_of(before, minute, whole), part_of(after, minute, whole)))
+  parts = [0, 1, 2, 3].map(
+    minute => (minute, part_of(before, minute, whole), part_of(after, minute, whole))
+  )
   (widest, current_part, trial_part) = parts.sorted_by(part => -(part.1 - part.2).abs())[0]
   gap = (current_part - trial_part).abs()
   if 10 * gap <= whole or gap.pow(2) * min(before.size, after.size) <= (2 * whole).pow(2) {

@@ -2,13 +2,71 @@
 // different times, and a busy or a quiet hour would pass for a difference between them.
 
 // A release's count of compared requests in each of its minutes.
-type Counts = Map<Int, Int>
+pub type Counts = Map<Int, Int>
+
+// How many of its compared requests a release has had so far.
+pub data Part { so_far: Int, total: Int }
+
+// The releases' parts at the end of the minute in which they're furthest apart.
+pub data ShareChange { minute: Int, current: Part, trial: Part }
+
+pub fn find_change(current: Counts, trial: Counts) -> ShareChange? {
+  claim (result is not none) == has_changed(current, trial)
+  claim if result is some(change) { is_first_widest(change, current, trial) }
+
+  var current_part = Part { so_far: 0, total: current.values().sum() }
+  var trial_part = Part { so_far: 0, total: trial.values().sum() }
+  var widest: ShareChange? = none, widest_gap = i128(0)
+  for minute in Set.of(current.keys() + trial.keys()).keys().sorted() {
+    current_part.so_far += current.get(minute) else 0
+    trial_part.so_far += trial.get(minute) else 0
+    gap = scaled_gap(current_part, trial_part)
+    if gap > widest_gap {
+      widest = ShareChange { minute, current: current_part, trial: trial_part }
+      widest_gap = gap
+    }
+  }
+
+  if exceeds_limits(widest_gap, current_part.total, trial_part.total) { widest } else { none }
+}
+
+// The difference between two parts. It's multiplied by both totals, which makes it a whole number.
+fn scaled_gap(current: Part, trial: Part) -> i128 {
+  (i128(current.so_far) * trial.total - i128(trial.so_far) * current.total).abs()
+}
+
+// This divides by the scaled gap, since its square would overflow with billions of requests.
+fn exceeds_limits(gap: i128, current_total: Size, trial_total: Size) -> Bool {
+  claim result == is_too_wide(gap, current_total, trial_total)
+
+  scale = i128(current_total) * trial_total
+  10 * gap > scale and gap > 4 * scale * max(current_total, trial_total) / gap
+}
 
 // Whether the gap is too wide at the end of any minute at all.
 pub spec fn has_changed(current: Counts, trial: Counts) -> Bool {
   opaque
 
-  any minute: Int { is_too_wide(gap_at(minute, current, trial), total(current), total(trial)) }
+  any minute: Int {
+    is_too_wide(gap_at(minute, current, trial), total(current), total(trial))
+  }
+}
+
+// Whether `change` has the earliest minute with the widest gap, and each release's part by then.
+pub spec fn is_first_widest(change: ShareChange, current: Counts, trial: Counts) -> Bool {
+  opaque
+
+  widest = gap_at(change.minute, current, trial)
+  is_part(change.current, change.minute, current)
+    and is_part(change.trial, change.minute, trial)
+    and every minute: Int {
+      gap_at(minute, current, trial) <= widest
+        and if minute < change.minute { gap_at(minute, current, trial) < widest }
+    }
+}
+
+spec fn is_part(part: Part, minute: Int, counts: Counts) -> Bool {
+  part.so_far == count_through(minute, counts) and part.total == total(counts)
 }
 
 spec fn total(counts: Counts) -> Int { counts.values().sum() }
@@ -20,8 +78,9 @@ spec fn count_through(minute: Int, counts: Counts) -> Int {
 // The difference between the parts that the releases have had by the end of a minute. It's
 // multiplied by both totals, which makes it a whole number.
 spec fn gap_at(minute: Int, current: Counts, trial: Counts) -> Int {
-  (count_through(minute, current) * total(trial) - count_through(minute, trial) * total(current))
-    .abs()
+  (
+    count_through(minute, current) * total(trial) - count_through(minute, trial) * total(current)
+  ).abs()
 }
 
 // Whether such a gap is more than 0.1, and more than 2 over the square root of the smaller total.

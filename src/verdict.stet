@@ -41,8 +41,8 @@ pub fn Point.finding(self) -> Finding {
   if exceeds(reading.band.low, reading.allowed) { :too_slow } else { :unclear }
 }
 
-// Minutes are enough if the current log covers the trial's, and each release's are worth the
-// minimum.
+// Minutes are enough if the current log covers the trial's, the trial's share of traffic is steady
+// over them, and each release's are worth the minimum.
 pub fn decide(required: [Point], has_enough_minutes: Bool, has_same_types: Bool) -> Verdict {
   claim (result is :passed)
     == (has_enough_minutes and has_same_types and required.all(point => is_wholly_within(point)))

@@ -1,9 +1,11 @@
 // The words and figures that the picture and the terminal's summary share.
 import printf
+import time
 import unicode
 import ./comparison { Comparison, Policy, Release }
 import ./percentiles { Percent }
 import ./response { Response, Shift }
+import ./traffic_share { Part, ShareChange }
 import ./verdict { Finding, Point, Verdict }
 
 pub table headline(outcome: Verdict) -> Str {
@@ -121,6 +123,8 @@ pub fn reasons(result: Comparison, policy: Policy) -> List<Text> {
     sentences.push("The current log misses the minutes of {missed} of the trial's {all}.")
   }
 
+  if result.share_change is some(change) { sentences.push(share_change_text(change)) }
+
   for (name, release) in [("current", result.current), ("trial", result.trial)] {
     if release.minutes < policy.min_minutes {
       minutes = counted(release.minutes, "minute")
@@ -142,6 +146,16 @@ pub fn reasons(result: Comparison, policy: Policy) -> List<Text> {
   }
 
   sentences
+}
+
+fn share_change_text(change: ShareChange) -> Text {
+  end = time.Timestamp.of(Moment.from_seconds(60 * (change.minute + 1)))
+  "The trial's share of traffic changed: before {end}, it had {whole_percent(change.trial)}% "
+    + "of its requests, and the current release {whole_percent(change.current)}%."
+}
+
+fn whole_percent(part: Part) -> Int {
+  part.so_far.mul_div(100, part.total, :half_up) else panic("a change of share takes requests")
 }
 
 fn has_crossing_band(point: Point) -> Bool {
