@@ -1,11 +1,12 @@
 // Whether the trial's share of traffic changed. If it did, the releases had their requests at
 // different times, and a busy or a quiet hour would pass for a difference between them.
+part proofs/traffic_share
 
 // A release's count of compared requests in each of its minutes.
 pub type Counts = Map<Int, Int>
 
 // How many of its compared requests a release has had so far.
-pub data Part { so_far: Int, total: Int }
+pub data Part { so_far: Int, total: Size }
 
 // The releases' parts at the end of the minute in which they're furthest apart.
 pub data ShareChange { minute: Int, current: Part, trial: Part }
@@ -14,20 +15,45 @@ pub fn find_change(current: Counts, trial: Counts) -> ShareChange? {
   claim (result is not none) == has_changed(current, trial)
   claim if result is some(change) { is_first_widest(change, current, trial) }
 
+  minutes = minutes_of_either(current, trial)
+  proof gap_starts_at_zero(current, trial, minutes)
+
   var current_part = Part { so_far: 0, total: current.values().sum() }
   var trial_part = Part { so_far: 0, total: trial.values().sum() }
   var widest: ShareChange? = none, widest_gap = i128(0)
-  for minute in Set.of(current.keys() + trial.keys()).keys().sorted() {
+  for done, minute in minutes {
+    invariant current_part.so_far == count_when_done(current, minutes, done)
+    invariant trial_part.so_far == count_when_done(trial, minutes, done)
+    invariant every other: Int {
+      if is_behind(other, minutes, done) { gap_at(other, current, trial) <= widest_gap }
+    }
+
+    invariant match widest {
+      some(change) => is_first_with_gap(change, widest_gap, current, trial)
+      none => widest_gap == 0
+    }
+
+    proof next_adds_its_count(current, minutes, done)
+    proof next_adds_its_count(trial, minutes, done)
+    proof gap_holds_until_next(current, trial, minutes, done)
     current_part.so_far += current.get(minute) else 0
     trial_part.so_far += trial.get(minute) else 0
     gap = scaled_gap(current_part, trial_part)
+    prove gap == gap_at(minute, current, trial)
     if gap > widest_gap {
       widest = ShareChange { minute, current: current_part, trial: trial_part }
       widest_gap = gap
     }
   }
 
+  proof widest_gap_decides(widest_gap, current, trial)
   if exceeds_limits(widest_gap, current_part.total, trial_part.total) { widest } else { none }
+}
+
+fn minutes_of_either(current: Counts, trial: Counts) -> List<Int> {
+  claim lists_minutes(result, current) and lists_minutes(result, trial)
+
+  Set.of(current.keys() + trial.keys()).keys().sorted()
 }
 
 // The difference between two parts. It's multiplied by both totals, which makes it a whole number.
@@ -39,7 +65,9 @@ fn scaled_gap(current: Part, trial: Part) -> i128 {
 fn exceeds_limits(gap: i128, current_total: Size, trial_total: Size) -> Bool {
   claim result == is_too_wide(gap, current_total, trial_total)
 
+  proof limit_divides(gap, min(current_total, trial_total), max(current_total, trial_total))
   scale = i128(current_total) * trial_total
+  if scale == 0 { return false }
   10 * gap > scale and gap > 4 * scale * max(current_total, trial_total) / gap
 }
 
@@ -57,11 +85,16 @@ pub spec fn is_first_widest(change: ShareChange, current: Counts, trial: Counts)
   opaque
 
   widest = gap_at(change.minute, current, trial)
+  is_first_with_gap(change, widest, current, trial)
+    and every minute: Int { gap_at(minute, current, trial) <= widest }
+}
+
+spec fn is_first_with_gap(change: ShareChange, gap: Int, current: Counts, trial: Counts) -> Bool {
   is_part(change.current, change.minute, current)
     and is_part(change.trial, change.minute, trial)
+    and gap_at(change.minute, current, trial) == gap
     and every minute: Int {
-      gap_at(minute, current, trial) <= widest
-        and if minute < change.minute { gap_at(minute, current, trial) < widest }
+      if minute < change.minute { gap_at(minute, current, trial) < gap }
     }
 }
 
