@@ -2,6 +2,7 @@ import ./bands { Resampling }
 import ./logs { RequestLog }
 import ./percentiles
 import ./traffic { Batch, dealt, steady }
+import ./traffic_share { Part, ShareChange }
 
 // Reads a section's labels as a viewer would: from the top down, and each line from the left.
 fn lines_of(section: Str) -> List<Text> {
@@ -163,6 +164,12 @@ test "the reasons and totals are all there and fit, with billions of requests an
   many = 99_999_999_999
   var result = comparison.compare(steady(10_000, 100), steady(10_000, 100), policy)
   result.uncovered = many
+  result.share_change = ShareChange {
+    minute: 0,
+    current: Part { so_far: many, total: many },
+    trial: Part { so_far: many / 2, total: many },
+  }
+
   result.current = comparison.Release {
     requests: many,
     timeouts: many,
@@ -180,7 +187,7 @@ test "the reasons and totals are all there and fit, with billions of requests an
   page = sections_of(draw(result, policy))
   reasons = wording.reasons(result, policy)
   lines = lines_of(page.heading)
-  expect reasons.size == 4 and lines[2..].join(" ") == reasons.join(" ")
+  expect reasons.size == 5 and lines[2..].join(" ") == reasons.join(" ")
   expect lines[2..].all(line => left + width_of(line, 14.0) <= right)
 
   totals = wording.totals(result.current)

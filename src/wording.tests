@@ -61,3 +61,16 @@ test "each unclear percentile is listed under its own reason" {
     "The allowance at p92, p95 depends on the current release's slower minutes.",
   ]
 }
+
+test "a change of share is dated by the end of its minute, in any year" {
+  part = Part { so_far: 1, total: 2 }
+  for (start, end) in [
+    ("0000-01-01T00:00:00Z", "0000-01-01T00:01:00Z"),
+    ("1969-12-31T23:59:00Z", "1970-01-01T00:00:00Z"),
+    ("9999-12-31T23:58:00Z", "9999-12-31T23:59:00Z"),
+  ] {
+    moment = time.parse(start) else panic("not a time")
+    change = ShareChange { minute: moment.seconds() / 60, current: part, trial: part }
+    expect share_change_text(change).contains(" before {end}, ")
+  }
+}
