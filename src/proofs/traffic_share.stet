@@ -30,23 +30,12 @@ proof fn next_adds_its_count(counts: Counts, minutes: [Int], done: Int) {
   require lists_minutes(minutes, counts), 0 <= done < minutes.size
   claim count_through(minutes[done], counts)
     == count_when_done(counts, minutes, done) + (counts.get(minutes[done]) else 0)
-
-  count_holds_until_next(counts, minutes, done, minutes[done] - 1)
-  minute_adds_its_count(counts, minutes[done])
-}
-
-proof fn minute_adds_its_count(counts: Counts, minute: Int) {
-  claim count_through(minute, counts)
-    == count_through(minute - 1, counts) + (counts.get(minute) else 0)
 }
 
 proof fn gap_starts_at_zero(current: Counts, trial: Counts, minutes: [Int]) {
   require lists_minutes(minutes, current), lists_minutes(minutes, trial)
   claim every minute: Int {
     if is_behind(minute, minutes, 0) { gap_at(minute, current, trial) == 0 }
-  } by {
-    count_holds_until_next(current, minutes, 0, minute)
-    count_holds_until_next(trial, minutes, 0, minute)
   }
 }
 
@@ -57,6 +46,7 @@ proof fn gap_holds_until_next(current: Counts, trial: Counts, minutes: [Int], at
       gap_at(minute, current, trial) == gap_at(minutes[at], current, trial)
     }
   } by {
+    // The gap holds because both releases' counts do.
     count_holds_until_next(current, minutes, at + 1, minute)
     count_holds_until_next(trial, minutes, at + 1, minute)
   }
@@ -66,23 +56,6 @@ proof fn widest_gap_decides(widest: Int, current: Counts, trial: Counts) {
   require total(current) >= 0, total(trial) >= 0
   require every minute: Int { gap_at(minute, current, trial) <= widest }
   claim if has_changed(current, trial) { is_too_wide(widest, total(current), total(trial)) }
-
-  prove every minute: Int {
-    if is_too_wide(gap_at(minute, current, trial), total(current), total(trial)) {
-      is_too_wide(widest, total(current), total(trial))
-    }
-  } by {
-    wider_is_too_wide(gap_at(minute, current, trial), widest, total(current), total(trial))
-  }
-}
-
-proof fn wider_is_too_wide(gap: Int, wider: Int, current_total: Int, trial_total: Int) {
-  require 0 <= gap <= wider, current_total >= 0, trial_total >= 0
-  claim if is_too_wide(gap, current_total, trial_total) {
-    is_too_wide(wider, current_total, trial_total)
-  }
-
-  prove gap * gap <= wider * wider
 }
 
 // Both sides of the limit's square can be divided by the smaller total, and then by the gap.
@@ -90,9 +63,5 @@ proof fn limit_divides(gap: Int, smaller: Int, larger: Int) {
   spec scale = smaller * larger
   claim if gap > 0 and smaller > 0 and larger > 0 {
     (gap * gap * smaller > 4 * scale * scale) == (gap > 4 * scale * larger / gap)
-  }
-
-  prove if smaller > 0 {
-    (gap * gap * smaller > 4 * scale * scale) == (gap * gap > 4 * scale * larger)
   }
 }
