@@ -62,10 +62,12 @@ pub fn compare(take current_log: RequestLog, trial_log: RequestLog, policy: Poli
 
   // Each release's counts come from its own log, and both are weighted to the same mix.
   spec types = matching.shared_types(kept, trial_log, policy.mix)
-  claim result.current.minutes == matching.minutes_of(kept, types).size
-  claim result.trial.minutes == matching.minutes_of(trial_log, types).size
-  claim is_worth(result.current.worth, matching.minutes_of(kept, types).values())
-  claim is_worth(result.trial.worth, matching.minutes_of(trial_log, types).values())
+  spec current_counts = matching.minutes_of(kept, types)
+  spec trial_counts = matching.minutes_of(trial_log, types)
+  claim result.current.minutes == current_counts.size
+  claim result.trial.minutes == trial_counts.size
+  claim is_worth(result.current.worth, current_counts.values())
+  claim is_worth(result.trial.worth, trial_counts.values())
   claim every point in result.points {
     is_count_beyond(point.current_beyond, kept, types, point.percentile)
       and is_count_beyond(point.trial_beyond, trial_log, types, point.percentile)
@@ -80,8 +82,6 @@ pub fn compare(take current_log: RequestLog, trial_log: RequestLog, policy: Poli
   }
 
   // There's no pass or fail if the trial's share of traffic changed.
-  spec current_counts = matching.minutes_of(kept, types)
-  spec trial_counts = matching.minutes_of(trial_log, types)
   spec is_steady = not traffic_share.has_changed(current_counts, trial_counts)
   claim if result.verdict is not :keep_waiting { is_steady }
   claim (result.share_change is none) == is_steady

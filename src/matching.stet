@@ -29,7 +29,7 @@ pub fn match_mix(current: RequestLog, trial: RequestLog, mix: Mix) -> Matched {
 
   types = shared_types(current, trial, mix)
   (current_minutes, trial_minutes) = (minutes_of(current, types), minutes_of(trial, types))
-  minutes = Set.of(current_minutes.keys() + trial_minutes.keys()).keys().sorted()
+  minutes = traffic_share.minutes_of_either(current_minutes, trial_minutes)
   Matched {
     current: Sample(current, types, minutes),
     trial: Sample(trial, types, minutes),

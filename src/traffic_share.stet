@@ -50,7 +50,7 @@ pub fn find_change(current: Counts, trial: Counts) -> ShareChange? {
   if exceeds_limits(widest_gap, current_part.total, trial_part.total) { widest } else { none }
 }
 
-fn minutes_of_either(current: Counts, trial: Counts) -> List<Int> {
+pub fn minutes_of_either(current: Counts, trial: Counts) -> List<Int> {
   claim lists_minutes(result, current) and lists_minutes(result, trial)
 
   Set.of(current.keys() + trial.keys()).keys().sorted()
