@@ -14,6 +14,10 @@ None.
 8. There's no pass or fail unless the current log covers the trial, and each release's minutes are worth the minimum.
 9. A trial that's slower than a percentage allows in more resamples than the band may leave out, at a required percentile, never passes.
 10. There's no pass or fail if the trial's share of traffic changed.
+11. With `--by-type`, a trial never passes if any type fails alone, or if it wouldn't pass without the option.
+12. A type's figures and verdict are exactly those of a run on just its rows, with its allowance.
+
+With `--by-type`, rules 1, 2 and 9 hold within each comparison: the overall one, and each type's. So one type's band can fail the trial, and a minor type that's still waiting doesn't prevent a pass. Rules 8 and 10 hold within each too, and if they rule out an overall verdict, the trial waits whatever the types show.
 
 ## Other rules
 - "Equal proportions" means equal between the releases: both are weighted to the current release's mix in the trial's minutes. With `--mix even`, every type has the same share.
@@ -41,3 +45,7 @@ None.
 - Times are rounded to a microsecond as they're read. From 10 ms up they're shown to a tenth, but the verdict uses the full value, so a band that's shown as equal to the allowance can be too slow.
 - A repeated row counts again, and a last line needs no line ending, so a log that's cut off inside a number is read as it stands. A quoted cell can span lines, so two stray quotes can hide the rows between them.
 - A row that can't be read stops the run, even if the fault is in a column that's ignored. So do repeating the column time, type or ms, naming one file as both releases, saving over an input, and asking for too few resamples for the confidence. A log with only a header means keep waiting.
+- A type that's judged alone has its own minutes, cover and share of traffic. So the current release's requests of that type are set aside in minutes in which the trial has only other types, though they count toward whether it's minor, and toward its place in the order.
+- A type with exactly the `--minor` percentage isn't minor, and `--mix` makes no difference to which types are.
+- `--allow-for` never changes the overall comparison, so a type that's within its own allowance can still fail the trial there.
+- The type in `--allow-for` loses the spaces around it, as a log's does, and then has to match exactly. Naming it twice is an error even with the same allowance. Types are put in order of name by their bytes, so capitals come first.
