@@ -99,6 +99,13 @@ pub fn RequestLog.during(take self, other: RequestLog) -> RequestLog {
   RequestLog { by_type }
 }
 
+// The log that would have been read from just this type's rows.
+pub fn RequestLog.only(self, name: Str) -> RequestLog {
+  var by_type = Map<Text, List<Request>>()
+  if @by_type.get(name) is some(requests) { by_type[name] = requests }
+  RequestLog { by_type }
+}
+
 pub type Problem = not_csv(csv.ErrorKind) | bad_header | bad_time | blank_type | bad_response
 
 pub fn Problem.message(self) -> Text {

@@ -1,0 +1,137 @@
+import random
+import ./bands { Resampling }
+import ./matching { Mix }
+import ./model { Kind, Row, Time, log_of }
+import ./traffic { Batch, dealt }
+
+const usual = TypePolicy { minor_under: 5, allowances: Map() }
+const median_policy = Policy { ..traffic.policy, required: [50] }
+
+fn naming(names: [Text]) -> TypePolicy {
+  TypePolicy { ..usual, allowances: Map.of(names, name => (name, Allowance.fixed(50_000))) }
+}
+
+fn minor_types(log: RequestLog, type_policy: TypePolicy, mix: Mix = :current) -> List<Text> {
+  result = judge(log, log, Policy { ..median_policy, mix }, type_policy)
+  result.types.filter(each => each.is_minor).map(each => each.name)
+}
+
+test "a type is minor under the limit, but not at it, in either mix" {
+  log = dealt([Batch { count: 190, ms: 1 }, Batch { name: "rare", count: 10, ms: 1 }])
+  mix = each(Mix.all)
+  expect minor_types(log, TypePolicy { ..usual, minor_under: each(0, 5) }, mix) == []
+  expect minor_types(log, TypePolicy { ..usual, minor_under: 5.001 }, mix) == ["rare"]
+  expect minor_types(log, TypePolicy { ..usual, minor_under: 100 }, mix) == ["sign", "rare"]
+  expect minor_types(log.only("sign"), TypePolicy { ..usual, minor_under: 100 }, mix) == []
+}
+
+test "a type that's named is never minor" {
+  log = dealt([Batch { count: 199, ms: 1 }, Batch { name: "rare", count: 1, ms: 1 }])
+  expect minor_types(log, usual) == ["rare"]
+  expect minor_types(log, naming(["rare"])) == []
+}
+
+test "types are ordered by their standing, then by their requests, and then by name" {
+  current: List<Batch> = [
+    Batch { name: "too rare", count: 30, ms: 100 },
+    Batch { name: "b", count: 400, ms: 100 },
+    Batch { name: "a", count: 400, ms: 100 },
+    Batch { name: "minor pass", count: 20, ms: 100 },
+    Batch { name: "c", count: 500, ms: 100 },
+    Batch { name: "awaited", count: 200, ms: 100 },
+    Batch { name: "slow", count: 20, ms: 10 },
+  ]
+  trial = current.map(batch => {
+    is_scarce = batch.name == "too rare" or batch.name == "awaited"
+    Batch { name: batch.name, count: if is_scarce { 5 } else { 20 }, ms: 100 }
+  })
+
+  expect judge(dealt(current), dealt(trial), median_policy, usual).types.map(each => each.name)
+    == ["slow", "awaited", "c", "a", "b", "minor pass", "too rare"]
+}
+
+test "a named type is missing unless both releases have it in the trial's minutes" {
+  both = Batch { count: 20, ms: 1 }
+  var current = dealt([both, Batch { ..both, name: "old" }])
+  current.add("late", logs.Request { minute: 10, response: :timeout })
+  trial = dealt([both, Batch { ..both, name: "new" }, Batch { ..both, name: "late" }])
+  result = judge(current, trial, median_policy, naming(["sign", "old", "Sign", "new", "late"]))
+  expect result.types.map(each => each.name) == ["sign"]
+  expect result.missing == ["Sign", "late", "new", "old"]
+}
+
+// Each kind has its own speed and rate, and is now and then left out of a minute or of the log.
+fn made_up_rows(edit generator: random.Rng, slowest: Time) -> List<Row> {
+  var rows = List<Row>()
+  for kind in Kind.all {
+    if generator.below(12) == 0 { continue }
+    (micros, rate) = (generator.below(slowest + 1), 1 + generator.below(6))
+    for minute in 0..=3 {
+      if generator.below(12) == 0 { continue }
+      row = Row { minute, kind, micros: if generator.below(24) == 0 { none } else { micros } }
+      rows.grow_by(rate, row)
+    }
+  }
+
+  generator.shuffle(edit rows)
+  rows
+}
+
+data Case { current: List<Row>, trial: List<Row>, policy: Policy, type_policy: TypePolicy }
+
+fn Case.new(seed: Int) -> Case {
+  var generator = random.new(seed)
+  named = Kind.all.filter(_ => generator.below(4) == 0)
+  Case {
+    current: made_up_rows(edit generator, 9),
+    trial: made_up_rows(edit generator, 6),
+    policy: Policy {
+      required: [50],
+      allowance: :relative(50),
+      mix: Mix.all[generator.below(2)],
+      min_beyond: 1 + generator.below(4),
+      min_minutes: 1 + generator.below(3),
+      resampling: Resampling { seed, count: 9, confidence: 60 },
+    },
+    type_policy: TypePolicy {
+      minor_under: Percent.units(5000 * generator.below(11)),
+      allowances: Map.of(named, kind => (kind.name, Allowance.fixed(generator.below(5)))),
+    },
+  }
+}
+
+fn Case.judged(self) -> Breakdown {
+  judge(log_of(@current), log_of(@trial), @policy, @type_policy)
+}
+
+// A run without --by-type, on logs that have just this kind's rows.
+fn Case.run_on_only(self, kind: Kind) -> Comparison {
+  comparison.compare(
+    log_of(@current.filter(row => row.kind == kind)),
+    log_of(@trial.filter(row => row.kind == kind)),
+    Policy { ..@policy, allowance: @type_policy.allowances.get(kind.name) else @policy.allowance },
+  )
+}
+
+test "each compared type gets what a run on just its rows does, and the model's count" (seed: Int) {
+  case = Case(seed)
+  result = case.judged()
+  expect result.overall == comparison.compare(log_of(case.current), log_of(case.trial), case.policy)
+
+  shares = model.shares_of(model.during(case.current, case.trial), case.trial, is_even: false)
+  expect result.types.size == shares.size
+  for (kind, count) in shares {
+    [judged] = result.types.filter(each => each.name == kind.name) else panic("not judged once")
+    expect judged.alone == case.run_on_only(kind)
+    expect judged.requests == count
+
+    is_rare = 100_000 * count < case.type_policy.minor_under.units * shares.sum(share => share.1)
+    expect judged.is_minor == (is_rare and not case.type_policy.allowances.has(kind.name))
+  }
+}
+
+test "the order of the rows makes no difference to the types" (seed: Int) {
+  case = Case(seed)
+  reversed = Case { ..case, current: case.current.reversed(), trial: case.trial.reversed() }
+  expect reversed.judged() == case.judged()
+}
