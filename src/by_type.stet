@@ -4,6 +4,7 @@ import ./comparison { Comparison, Policy }
 import ./logs { RequestLog }
 import ./matching
 import ./percentiles { Percent, whole }
+import ./verdict { Verdict }
 
 pub type MinorLimit = Percent where 0 <= it <= 100
 
@@ -33,6 +34,7 @@ pub data Breakdown {
   overall: Comparison,
   types: List<JudgedType>,
   missing: List<Text>,  // the types that were named, but aren't compared
+  verdict: Verdict,
 }
 
 pub fn judge(
@@ -58,9 +60,14 @@ pub fn judge(
 
   types.sort_by(each => (Int(each.standing()), -each.requests, each.name[..]))
   missing = type_policy.allowances.keys().filter(name => not types.any(each => each.name == name))
-  Breakdown {
-    overall: comparison.compare(current, trial, policy),
-    types,
-    missing: missing.sorted(),
-  }
+  overall = comparison.compare(current, trial, policy)
+  decision = decide(overall, types, missing)
+  Breakdown { overall, types, missing: missing.sorted(), verdict: decision }
+}
+
+fn decide(overall: Comparison, types: [JudgedType], missing: [Text]) -> Verdict {
+  if not overall.has_enough_minutes { return :keep_waiting }
+  if overall.verdict is :failed or types.any(each => each.standing() is :failed) { return :failed }
+  is_waiting = types.any(each => each.standing() is :awaited) or not missing.is_empty()
+  if is_waiting { :keep_waiting } else { overall.verdict }
 }

@@ -60,6 +60,50 @@ test "a named type is missing unless both releases have it in the trial's minute
   expect result.missing == ["Sign", "late", "new", "old"]
 }
 
+// A tenth of the traffic is quick status checks.
+fn with_status(status_ms: Int, sign_ms: Int = 400) -> RequestLog {
+  dealt([Batch { count: 180, ms: sign_ms }, Batch { name: "status", count: 20, ms: status_ms }])
+}
+
+test "a slow type fails a trial that passes overall, even if it's minor" {
+  type_policy = TypePolicy { ..usual, minor_under: each(5, 50) }
+  result = judge(with_status(40), with_status(80), median_policy, type_policy)
+  expect (result.overall.verdict, result.verdict) == (:passed, :failed)
+}
+
+test "a type's own allowance applies just where it's judged alone" {
+  expect judge(with_status(40), with_status(90), median_policy, naming(["status"])).verdict
+    == :passed
+  expect judge(with_status(40), with_status(91), median_policy, naming(["status"])).verdict
+    == :failed
+
+  result = judge(with_status(40), with_status(40, sign_ms: 450), median_policy, naming(["sign"]))
+  expect result.types.all(each => each.alone.verdict is :passed) and result.verdict == :failed
+}
+
+test "a type that only one release has prevents a pass, however rare it is, but not a fail" {
+  var trial = with_status(40)
+  trial.add("new", logs.Request { minute: 0, response: :completed(1) })
+  expect judge(with_status(40), trial, median_policy, usual).verdict == :keep_waiting
+  expect judge(trial, with_status(40), median_policy, usual).verdict == :keep_waiting
+  expect judge(with_status(10), trial, median_policy, usual).verdict == :failed
+}
+
+test "a type can't fail a trial whose overall cover or worth rules out a verdict" {
+  var uncovered = with_status(80), bunched = with_status(40), slow_bunched = with_status(80)
+  for _ in 0..200 {
+    uncovered.add("new", logs.Request { minute: 10, response: :completed(1) })
+    bunched.add("sign", logs.Request { minute: 0, response: :completed(1) })
+    slow_bunched.add("sign", logs.Request { minute: 0, response: :completed(1) })
+  }
+
+  for (current, trial) in [(with_status(40), uncovered), (bunched, slow_bunched)] {
+    result = judge(current, trial, median_policy, usual)
+    expect result.overall.share_change is none and result.types[0].alone.verdict == :failed
+    expect result.verdict == :keep_waiting
+  }
+}
+
 // Each kind has its own speed and rate, and is now and then left out of a minute or of the log.
 fn made_up_rows(edit generator: random.Rng, slowest: Time) -> List<Row> {
   var rows = List<Row>()
@@ -130,8 +174,51 @@ test "each compared type gets what a run on just its rows does, and the model's 
   }
 }
 
+// The ticket's rules, one after another, from separate runs on each kind's rows.
+fn Case.deserved_verdict(self) -> Verdict {
+  kept = model.during(@current, @trial)
+  shares = model.shares_of(kept, @trial, is_even: false)
+  if 10 * model.during(@trial, @current).size < 9 * @trial.size
+      or model.share_change(kept, @trial, shares) is not none
+      or min(model.worth_of(kept, shares), model.worth_of(@trial, shares)) < @policy.min_minutes {
+    return :keep_waiting
+  }
+
+  overall = comparison.compare(log_of(@current), log_of(@trial), @policy).verdict
+  if overall is :failed or shares.any(share => @run_on_only(share.0).verdict is :failed) {
+    return :failed
+  }
+
+  named = @type_policy.allowances.keys()
+  limit = @type_policy.minor_under.units * shares.sum(share => share.1)
+  major = shares.filter(((kind, count)) => 100_000 * count >= limit or named.has(kind.name))
+  is_pass = overall is :passed
+    and major.all(share => @run_on_only(share.0).verdict is :passed)
+    and named.all(name => shares.any(share => share.0.name == name))
+  if is_pass { :passed } else { :keep_waiting }
+}
+
+test "the verdict is the model's, and no pass hides a type that fails" (first_seed: u32) {
+  case = Case(Int(first_seed) * 10 + each(0..10))
+  outcome = case.judged().verdict
+  expect outcome == case.deserved_verdict()
+  if outcome is :passed {
+    expect Kind.all.all(kind => case.run_on_only(kind).verdict is not :failed)
+  }
+}
+
 test "the order of the rows makes no difference to the types" (seed: Int) {
   case = Case(seed)
   reversed = Case { ..case, current: case.current.reversed(), trial: case.trial.reversed() }
   expect reversed.judged() == case.judged()
+}
+
+test "the made-up cases have each way in which the types can change a verdict" {
+  changes = Set.of(List.filled_by(300, seed => {
+    result = Case(seed).judged()
+    (result.overall.verdict, result.verdict, result.types.any(each => each.standing() is :too_rare))
+  }))
+
+  expect changes.has((:passed, :failed, false)) and changes.has((:keep_waiting, :failed, false))
+  expect changes.has((:passed, :keep_waiting, false)) and changes.has((:passed, :passed, true))
 }

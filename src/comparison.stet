@@ -37,6 +37,7 @@ pub data Comparison {
   trial: Release,
   uncovered: Int,  // the trial's requests in minutes in which the current log has none
   share_change: ShareChange?,
+  has_enough_minutes: Bool,  // false if cover, share of traffic or worth rules out a verdict
   points: List<Point>,
   required_points: List<Point>,
   verdict: Verdict,
@@ -170,18 +171,16 @@ pub fn compare(take current_log: RequestLog, trial_log: RequestLog, policy: Poli
   }
 
   required_points = policy.required.map(percentile => point_at(points, percentile))
-  decision = verdict.decide(
-    required_points,
-    has_enough_minutes: is_covered(trial.requests, uncovered)
-      and matched.share_change is none
-      and min(current.worth, trial.worth) >= policy.min_minutes,
-    has_same_types,
-  )
+  is_enough = is_covered(trial.requests, uncovered)
+    and matched.share_change is none
+    and min(current.worth, trial.worth) >= policy.min_minutes
+  decision = verdict.decide(required_points, has_enough_minutes: is_enough, has_same_types)
   Comparison {
     current,
     trial,
     uncovered,
     share_change: matched.share_change,
+    has_enough_minutes: is_enough,
     points,
     required_points,
     verdict: decision,
