@@ -2,14 +2,9 @@ import random
 import ./bands { Resampling }
 import ./matching { Mix }
 import ./model { Kind, Row, Time, log_of }
-import ./traffic { Batch, dealt }
+import ./traffic { Batch, dealt, median_policy, naming }
 
-const usual = TypePolicy { minor_under: 5, allowances: Map() }
-const median_policy = Policy { ..traffic.policy, required: [50] }
-
-fn naming(names: [Text]) -> TypePolicy {
-  TypePolicy { ..usual, allowances: Map.of(names, name => (name, Allowance.fixed(50_000))) }
-}
+const usual = naming([])
 
 fn minor_types(log: RequestLog, type_policy: TypePolicy, mix: Mix = :current) -> List<Text> {
   result = judge(log, log, Policy { ..median_policy, mix }, type_policy)

@@ -1,5 +1,7 @@
 // Made-up traffic, and a policy to judge it by, for other tests.
+import ./allowance { Allowance }
 import ./bands { Resampling }
+import ./by_type { TypePolicy }
 import ./comparison { Policy }
 import ./logs { Request, RequestLog }
 
@@ -10,6 +12,13 @@ pub const policy = Policy {
   min_beyond: 10,
   min_minutes: 10,
   resampling: Resampling { seed: 1, count: 99, confidence: 95 },
+}
+
+pub const median_policy = Policy { ..policy, required: [50] }
+
+// Each of these types is allowed 50 ms.
+pub fn naming(names: [Text]) -> TypePolicy {
+  TypePolicy { minor_under: 5, allowances: Map.of(names, name => (name, Allowance.fixed(50_000))) }
 }
 
 // Requests of one type that all take `ms`, or time out if that's none.

@@ -2,6 +2,7 @@
 import printf
 import time
 import unicode
+import ./by_type { Breakdown, Standing }
 import ./comparison { Comparison, Policy, Release }
 import ./percentiles { Percent }
 import ./response { Response, Shift }
@@ -148,6 +149,26 @@ pub fn reasons(result: Comparison, policy: Policy) -> List<Text> {
   sentences
 }
 
+// The overall comparison's reasons, and then a sentence for each kind of type that stands out.
+pub fn reasons_by_type(result: Breakdown, policy: Policy) -> List<Text> {
+  is_overruled = result.overall.verdict is :passed and result.verdict is not :passed
+  var sentences: List<Text> = if is_overruled { [] } else { reasons(result.overall, policy) }
+  for (opening, names) in [
+    ("Too slow when judged alone:", types_with(result, :failed)),
+    ("Still waiting for", types_with(result, :awaited)),
+    ("Too rare to wait for:", types_with(result, :too_rare)),
+    ("Nothing to compare for", result.missing),
+  ] {
+    if not names.is_empty() { sentences.push("{opening} {type_list(names)}.") }
+  }
+
+  sentences
+}
+
+fn types_with(result: Breakdown, standing: Standing) -> List<Text> {
+  result.types.filter(each => each.standing() == standing).map(each => each.name)
+}
+
 fn share_change_text(change: ShareChange) -> Text {
   end = time.Timestamp.of(Moment.from_seconds(60 * (change.minute + 1)))
   "The trial's share of traffic changed: before {end}, it had {whole_percent(change.trial)}% "
@@ -170,21 +191,35 @@ fn percentiles_with(result: Comparison, is_listed: fn(Point) -> Bool) -> Text? {
 
 // The names come from the logs, so they may be many, long or unsafe to print.
 fn type_list(names: [Text]) -> Text {
-  shown = names.first_items(5).map(name => {
-    "\"{unicode.truncate(printf.replace_control_chars(name), 40)}\""
-  })
-
+  shown = names.first_items(5).map(name => quoted(name))
   listed = shown.join(", ")
   if shown.size == names.size { return listed }
   "{listed} and {counted(names.size - shown.size, "more type")}"
 }
 
+pub fn quoted(name: Str) -> Text {
+  "\"{unicode.truncate(printf.replace_control_chars(name), 40)}\""
+}
+
 pub fn summary(result: Comparison, policy: Policy) -> Text {
+  summary_of(result.verdict, reasons(result, policy), result)
+}
+
+pub fn summary_by_type(result: Breakdown, policy: Policy) -> Text {
+  var text = summary_of(result.verdict, reasons_by_type(result, policy), result.overall)
+  for each in result.types {
+    text.add("\n\nType {quoted(each.name)}: {summary(each.alone, each.policy)}")
+  }
+
+  text
+}
+
+fn summary_of(outcome: Verdict, sentences: [Text], result: Comparison) -> Text {
   rows = [column_titles] + result.required_points.map(table_row)
   figures = unicode.format_table(rows, [:left, :right, :right, :right, :right, :right, :right])
   """
-    {headline(result.verdict)}
-    {reasons(result, policy).join("\n")}
+    {headline(outcome)}
+    {sentences.join("\n")}
 
     {figures}
     current: {totals(result.current)}

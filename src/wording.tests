@@ -1,5 +1,5 @@
 import ./logs
-import ./traffic { Batch, dealt, steady }
+import ./traffic { Batch, dealt, median_policy, naming, steady }
 
 test "times keep their microseconds only when they're short" {
   expect [0, 1, 9999, 10_049, -1_234_560, 1_000_000].map(signed_milliseconds)
@@ -73,4 +73,37 @@ test "a change of share is dated by the end of its minute, in any year" {
     change = ShareChange { minute: moment.seconds() / 60, current: part, trial: part }
     expect share_change_text(change).contains(" before {end}, ")
   }
+}
+
+test "the types' reasons follow the overall ones, and their lists are shortened" {
+  rare = ["f", "e", "d", "c", "b", "a\n"].map(name => Batch { name, count: 1, ms: 1 })
+  others = rare + [Batch { name: "auth", count: 10, ms: 1 }]
+  result = by_type.judge(
+    dealt(others + [Batch { count: 100, ms: 100 }]),
+    dealt(others + [Batch { count: 100, ms: 200 }, Batch { name: "new", count: 1, ms: 1 }]),
+    median_policy,
+    naming(["x".repeat(41), "new"]),
+  )
+  expect reasons_by_type(result, median_policy) == [
+    "The whole band is above the allowance at p50.",
+    `Only the trial release has "new", which can't be compared.`,
+    `Too slow when judged alone: "sign".`,
+    `Still waiting for "auth".`,
+    `Too rare to wait for: "a�", "b", "c", "d", "e" and 1 more type.`,
+    "Nothing to compare for \"new\", \"{"x".repeat(39)}…\".",
+  ]
+}
+
+test "the sentence for a pass is left out if the types prevent one" {
+  log = steady(100, 100)
+  expect reasons_by_type(by_type.judge(log, log, median_policy, naming([])), median_policy)
+    == ["The whole band is within the allowance at every required percentile."]
+  expect reasons_by_type(by_type.judge(log, log, median_policy, naming(["sgin"])), median_policy)
+    == [`Nothing to compare for "sgin".`]
+}
+
+test "a type's name can't add a line to its summary" {
+  log = dealt([Batch { name: "a\nPASS", count: 1, ms: 1 }])
+  expect summary_by_type(by_type.judge(log, log, median_policy, naming([])), median_policy)
+    .contains(" compared\n\nType \"a�PASS\": KEEP WAITING\n")
 }
