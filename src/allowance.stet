@@ -73,3 +73,21 @@ pub Allowance is FromText {
     :fixed(try Micros.of(milliseconds.units))
   }
 }
+
+// An allowance for one type of request, whose name may itself have an `=`.
+pub data TypeAllowance { name: Text, allowance: Allowance }
+
+pub TypeAllowance is Shown {
+  fn text(self) -> Text { "{@name}={@allowance}" }
+}
+
+pub TypeAllowance is FromText {
+  misfit = "must be a type and its allowance, such as sign=50ms or sign=20%"
+
+  fn read(text: Str) -> TypeAllowance? {
+    (before, after) = text.cut_last('=')
+    name = before.trim()  // as a log's types are
+    if name.is_empty() { return none }
+    TypeAllowance { name, allowance: try Allowance.read(try after) }
+  }
+}

@@ -15,3 +15,10 @@ test "a percentage is of the current release's time, rounded down" {
     == 1000 * response.max_micros
   expect Allowance.fixed(70).micros_over(each(Response.timeout, Response.completed(5))) == 70
 }
+
+test "a type's allowance splits at its last =, and needs both parts" {
+  expect TypeAllowance.read(" op=log in =5%")
+    == TypeAllowance { name: "op=log in", allowance: :relative(5) }
+  expect TypeAllowance.read(each("", "sign", "5ms", "sign=", "=5ms", " =5ms", "sign=5", "a=5ms="))
+    is none
+}

@@ -4,8 +4,9 @@
 import cli
 import io
 import system
-import ./allowance { Allowance }
+import ./allowance { Allowance, TypeAllowance }
 import ./bands { Confidence, ResampleCount, Resampling }
+import ./by_type { MinorLimit, TypePolicy }
 import ./comparison { Policy, Required }
 import ./logs { RequestLog }
 import ./matching { Mix }
@@ -29,6 +30,9 @@ data Options {
   confidence: Confidence = 95,            // the band's confidence
   resamples: ResampleCount = 1000,        // how many times to resample the minutes
   seed: Int = 1,                          // the seed for resampling
+  by_type: Bool,                          // also judge each type of request alone
+  minor: MinorLimit?,                     // don't wait for a type under this share (5 by default)
+  allow_for: List<TypeAllowance>,         // replaces --allow where that type is judged alone
 }
 
 Options is cli.Cli {
@@ -38,7 +42,9 @@ Options is cli.Cli {
   allow as "-a --allow SLOWDOWN",
   required as "-p --require PERCENTILE",
   mix as "--mix",
-  confidence as "--confidence PERCENT"
+  confidence as "--confidence PERCENT",
+  minor as "--minor PERCENT",
+  allow_for as "--allow-for TYPE=SLOWDOWN"
 }
 
 table exit_code(outcome: Verdict) -> u8 {
@@ -72,6 +78,26 @@ fn policy_from(options: Options) -> Policy {
   }
 }
 
+// Returns none without --by-type.
+fn type_policy_from(options: Options) -> TypePolicy? {
+  if not options.by_type {
+    if options.minor is not none { fail Failure { message: "--minor needs --by-type" } }
+    if not options.allow_for.is_empty() { fail Failure { message: "--allow-for needs --by-type" } }
+    return none
+  }
+
+  var allowances = Map<Text, Allowance>()
+  for each in options.allow_for {
+    if allowances.has(each.name) {
+      fail Failure { message: "--allow-for names {wording.quoted(each.name)} twice" }
+    }
+
+    allowances[each.name] = each.allowance
+  }
+
+  TypePolicy { minor_under: options.minor else 5, allowances }
+}
+
 fn read_log(file: cli.File) -> RequestLog {
   var reader = logs.Reader.new()
   {
@@ -84,6 +110,7 @@ fn read_log(file: cli.File) -> RequestLog {
 
 fn run(options: Options) -> Verdict {
   policy = policy_from(options)
+  type_policy = type_policy_from(options)
 
   // A release that's compared with itself would pass, whatever the real trial did.
   if io.is_same_file(options.current.path(), options.trial.path()) {
@@ -98,10 +125,19 @@ fn run(options: Options) -> Verdict {
     }
   }
 
-  result = comparison.compare(read_log(options.current), read_log(options.trial), policy)
-  io.save_or_print(options.out?.path(), add => add(picture.draw(result, policy)))
-  io.print_error(wording.summary(result, policy))
-  result.verdict
+  current = read_log(options.current)
+  trial = read_log(options.trial)
+  (outcome, svg, summary) = if type_policy is some(rules) {
+    result = by_type.judge(current, trial, policy, rules)
+    (result.verdict, picture.draw_by_type(result, policy), wording.summary_by_type(result, policy))
+  } else {
+    result = comparison.compare(current, trial, policy)
+    (result.verdict, picture.draw(result, policy), wording.summary(result, policy))
+  }
+
+  io.save_or_print(options.out?.path(), add => add(svg))
+  io.print_error(summary)
+  outcome
 }
 
 fn main() -> u8 {

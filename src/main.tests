@@ -403,3 +403,163 @@ test "a burst of a type that isn't compared is no change of share" with scenario
     ])
   })
 }
+
+// Rows of one type, for a run of minutes as in `run_of`.
+fn typed(name: Str, minutes: Int, per_minute: Int, ms: Int, from: Int = 0) -> Text {
+  run_of(minutes, per_minute, ms, from).replace("auth", name)
+}
+
+const each_type = "-p 50 --by-type"
+
+fn with_status(ms: Int) -> Text { run_of(10, 6, ms: 200) + typed("status", 10, 2, ms) }
+
+test "a quick type that takes twice as long fails the trial only with --by-type" with scenarios {
+  with_tool(() => {
+    expect_verdict(run_on(with_status(40), with_status(80)), 0, [all_within])
+
+    ran = run_on(with_status(40), with_status(80), each_type)
+    expect_verdict(ran, 1, [`Too slow when judged alone: "status".`])
+    expect saved_picture().contains("<title>Old and new response times: FAIL</title>")
+    expect saved_picture().contains("class='badge failed'") and is_in_picture("FAIL")
+    expect ran.stderr == """
+      FAIL
+      Too slow when judged alone: "status".
+
+      required  current ms  trial ms  shift    band  allowed  beyond  finding
+      p50              200       200      0  0 to 0      +20      40  within
+
+      current: 80 requests, 0 timeouts, 10 minutes compared
+      trial:   80 requests, 0 timeouts, 10 minutes compared
+
+      Type "status": FAIL
+      The whole band is above the allowance at p50.
+
+      required  current ms  trial ms  shift        band  allowed  beyond  finding
+      p50               40        80    +40  +40 to +40       +4      10  too slow
+
+      current: 20 requests, 0 timeouts, 10 minutes compared
+      trial:   20 requests, 0 timeouts, 10 minutes compared
+
+      Type "auth": PASS
+      The whole band is within the allowance at every required percentile.
+
+      required  current ms  trial ms  shift    band  allowed  beyond  finding
+      p50              200       200      0  0 to 0      +20      30  within
+
+      current: 60 requests, 0 timeouts, 10 minutes compared
+      trial:   60 requests, 0 timeouts, 10 minutes compared
+
+      """
+  })
+}
+
+test "a type with an = in its name can have its own allowance" with scenarios {
+  with_tool(() => {
+    [current, trial] =
+      [40, 80].map(ms => with_status(ms).replace("status", "op=status")) else panic("two logs")
+    ran = run_on(current, trial, "{each_type} --allow-for op=status=40ms")
+    expect_verdict(ran, 0, [all_within])
+    expect ran.stderr.contains(`Type "op=status": PASS`)
+  })
+}
+
+fn with_revokes(auth_per_minute: Int) -> Text {
+  run_of(10, auth_per_minute, ms: 200) + typed("revoke", 4, 1, ms: 300)
+}
+
+test "a type with under 5% of the compared requests isn't waited for" with scenarios {
+  with_tool(() => {
+    expect_verdict(run_on(with_revokes(9), with_revokes(3), each_type), 0, [
+      all_within,
+      `Too rare to wait for: "revoke".`,
+    ])
+
+    // Of the 100 requests that aren't set aside, 5 are revokes.
+    current = run_of(10, 9, ms: 200)
+      + run_of(5, 1, ms: 200)
+      + run_of(1, 10, ms: 200, from: 20)
+      + typed("revoke", 5, 1, ms: 300)
+    expect_verdict(run_on(current, with_revokes(3), each_type), 3, [`Still waiting for "revoke".`])
+    expect run_on(current, with_revokes(3), "{each_type} --minor 5.001").exit_code == 0
+  })
+}
+
+test "minor types still fail, and go by the current release's requests" with scenarios {
+  with_tool(() => {
+    current =
+      run_of(10, 6, ms: 200) + typed("sign", 10, 2, ms: 400) + typed("status", 10, 3, ms: 40)
+    trial = with_status(80) + typed("sign", 10, 3, ms: 400).replace(",400", ",timeout")
+    expect_verdict(run_on(current, trial, "{each_type} --minor 30"), 1, [
+      `Too slow when judged alone: "status", "sign".`,
+    ])
+  })
+}
+
+test "a change of the overall share keeps the trial waiting, though a type fails" with scenarios {
+  with_tool(() => {
+    current = run_of(20, 5, ms: 200) + typed("status", 20, 1, ms: 40)
+    trial =
+      run_of(10, 1, ms: 200) + run_of(10, 9, ms: 200, from: 10) + typed("status", 20, 1, ms: 80)
+    expect_verdict(run_on(current, trial, each_type), 3, [
+      share_changed("09:10", 17, 50),
+      `Too slow when judged alone: "status".`,
+      `Still waiting for "auth".`,
+    ])
+  })
+}
+
+test "a named type is waited for, however rare or misspelled it is" with scenarios {
+  with_tool(() => {
+    options = "{each_type} --allow-for revoke=50% --allow-for atuh=5ms"
+    expect_verdict(run_on(with_revokes(9), with_revokes(3), options), 3, [
+      `Still waiting for "revoke".`,
+      `Nothing to compare for "atuh".`,
+    ])
+  })
+}
+
+test "a type's summary is that of a run on just its rows, with every option" with scenarios {
+  with_tool(() => {
+    // The trial's first minute has no status check, and it has no request before that.
+    var current = "", trial = ""
+    for minute in -2..20 {
+      current.add(typed("status", 1, 3, ms: 40 + minute % 7, from: minute))
+      if minute > 0 {
+        trial.add(typed("status", 1, 2, ms: 45 + minute, from: minute))
+      }
+    }
+
+    others = run_of(20, 6, ms: 200)
+    options = "-p 25 -p 80 --min-beyond 3 --min-minutes 5 --confidence 80 --resamples 19 --seed 4"
+    alone = run_on(current, trial, "{options} --allow 30%")
+    ran = run_on(others + current, others + trial, "{options} --by-type --allow-for status=30%")
+    expect alone.stderr.contains("9 requests outside the trial's minutes")
+    expect ran.stderr.contains("\n\nType \"status\": {alone.stderr}")
+  })
+}
+
+test "with no type to judge, --by-type adds nothing" with scenarios {
+  with_tool(() => {
+    expect run_on(with_status(40), "", each_type) == run_on(with_status(40), "")
+  })
+}
+
+test "a mistake in the options for types gives no verdict" with scenarios {
+  with_tool(() => {
+    expect run_command("current similar --allow-for status=40ms")
+      == refusal("--allow-for needs --by-type")
+    expect run_command("current similar --minor 5") == refusal("--minor needs --by-type")
+    expect run_command("current similar --by-type --allow-for sign=5ms --allow-for sign=5ms")
+      == refusal(`--allow-for names "sign" twice`)
+    for option in [
+      "--minor -1", "--minor 100.001", "--minor 0.0001", "--minor 5%", "--allow-for sign",
+      "--allow-for =5ms", "--allow-for sign=5",
+    ] {
+      expect code_of("current similar --by-type {option}") == 2
+    }
+
+    for option in ["--minor 0", "--minor 100", "--minor 0.001"] {
+      expect code_of("current similar --by-type {option}") == 0
+    }
+  })
+}

@@ -2,10 +2,11 @@
 import markup
 import unicode
 import unicode/wrapping
+import ./by_type { Breakdown }
 import ./chart
 import ./comparison { Comparison, Policy }
 import ./svg
-import ./verdict { Point }
+import ./verdict { Point, Verdict }
 import ./wording
 
 const width = 960
@@ -17,15 +18,26 @@ const line_height = 20.0
 data Section { shapes: List<Html>, height: F64 }
 
 pub fn draw(result: Comparison, policy: Policy) -> Text {
-  sections = [
-    heading(result, policy),
+  page(result.verdict, wording.reasons(result, policy), comparison_sections(result, policy))
+}
+
+pub fn draw_by_type(result: Breakdown, policy: Policy) -> Text {
+  sections = comparison_sections(result.overall, policy)
+  page(result.verdict, wording.reasons_by_type(result, policy), sections)
+}
+
+fn comparison_sections(result: Comparison, policy: Policy) -> List<Section> {
+  [
     Section { shapes: chart.draw(result, policy), height: chart.height },
     legend(policy),
     figures(result.required_points),
     footnotes(result, policy),
   ]
+}
+
+fn page(outcome: Verdict, reasons: [Text], body: [Section]) -> Text {
   var groups = List<Html>(), y = 24.0
-  for section in sections {
+  for section in [heading(outcome, reasons)] + body {
     groups.push(svg.moved_down(y, section.shapes))
     y += section.height + 12.0
   }
@@ -33,8 +45,8 @@ pub fn draw(result: Comparison, policy: Policy) -> Text {
   height = y.to_fixed(0)
   document: Html = """
     <svg xmlns='http://www.w3.org/2000/svg' width='{width}' height='{height}' viewBox='0 0 {width} {height}' role='img'>
-    <title>Old and new response times: {wording.headline(result.verdict)}</title>
-    <desc>{wording.reasons(result, policy).join(" ")}</desc>
+    <title>Old and new response times: {wording.headline(outcome)}</title>
+    <desc>{reasons.join(" ")}</desc>
     {style}{svg.rectangle("paper", 0.0, 0.0, F64(width), y)}{groups}</svg>
 
     """
@@ -43,16 +55,15 @@ pub fn draw(result: Comparison, policy: Policy) -> Text {
 
 const style: Html = embed "style.html"
 
-fn heading(result: Comparison, policy: Policy) -> Section {
+fn heading(outcome: Verdict, reasons: [Text]) -> Section {
   badge_width = 176.0
   var shapes: List<Html> = [
     svg.label("title", left, 24.0, "Response times: trial against current release"),
-    svg.rectangle("badge {result.verdict.name}", right - badge_width, 0.0, badge_width, 34.0),
-    svg.label("verdict middle", right - badge_width / 2.0, 23.0, wording.headline(result.verdict)),
+    svg.rectangle("badge {outcome.name}", right - badge_width, 0.0, badge_width, 34.0),
+    svg.label("verdict middle", right - badge_width / 2.0, 23.0, wording.headline(outcome)),
   ]
-  reasons = wording.reasons(result, policy).join("\n")
   var y = 32.0
-  for line in wrapping.at_spaces(reasons, right - left, estimated_width) {
+  for line in wrapping.at_spaces(reasons.join("\n"), right - left, estimated_width) {
     y += line_height
     shapes.push(svg.label("reason", left, y, line))
   }
