@@ -18,31 +18,38 @@ const bottom = 392.0
 // A shift to or from a timeout has no size, so it's drawn in a lane above or below the scale.
 const lane_height = 22.0
 
-type Frame { across: PercentileAxis, up: ShiftAxis }
+// A plot's edges, with its lanes but not its labels.
+data Area { left: F64, right: F64, top: F64, bottom: F64 }
+
+type Frame { area: Area, across: PercentileAxis, up: ShiftAxis }
 
 // A reading, and where it goes from left to right.
 data Placed { x: F64, reading: Reading }
 
 pub fn draw(result: Comparison, policy: Policy) -> List<Html> {
-  frame = Frame(result.points, policy.allowance)
+  frame = Frame(Area { left, right, top, bottom }, result.points, policy.allowance)
+  frame.plot(result, policy, note_y: bottom - 36.0) + captions()
+}
 
+// `note_y` is where to say that there are too few requests, if there are.
+fn Frame.plot(self, result: Comparison, policy: Policy, note_y: F64) -> List<Html> {
   // The count beyond a percentile only falls as it rises, so the drawn ones come first, with no
   // gap.
   drawn = result.points.filter_map(point => {
-    Placed { x: frame.across.x(point.percentile), reading: try point.reading }
+    Placed { x: @across.x(point.percentile), reading: try point.reading }
   })
 
-  var shapes = undrawn_region(drawn.last()?.x else left)
-  shapes.append(frame.grid(policy.required))
-  shapes.push(frame.band(drawn))
-  shapes.append(frame.allowance_line(drawn, policy.allowance))
-  shapes.push(frame.curve(drawn))
-  for point in result.required_points { shapes.append(frame.marker(point)) }
-  shapes.append(captions())
+  var shapes = @area.undrawn_region(drawn.last()?.x else @area.left, note_y)
+  shapes.append(@area.lanes())
+  shapes.append(@grid(policy.required))
+  shapes.push(@band(drawn))
+  shapes.append(@allowance_line(drawn, policy.allowance))
+  shapes.push(@curve(drawn))
+  for point in result.required_points { shapes.append(@marker(point)) }
   shapes
 }
 
-fn Frame.new(points: [Point], allowed: Allowance) -> Frame {
+fn Frame.new(area: Area, points: [Point], allowed: Allowance) -> Frame {
   var values = List<Int>()
   if allowed is :fixed(micros) { values.push(micros) }
   for point in points {
@@ -56,49 +63,57 @@ fn Frame.new(points: [Point], allowed: Allowance) -> Frame {
     if reading.shift() is some(:by(micros)) { values.push(micros) }
   }
 
+  last = points[points.size - 1].percentile
   Frame {
-    across: PercentileAxis { left, right, last: points[points.size - 1].percentile },
-    up: ShiftAxis(top + lane_height, bottom - lane_height, values),
+    area,
+    across: PercentileAxis { left: area.left, right: area.right, last },
+    up: ShiftAxis(area.top + lane_height, area.bottom - lane_height, values),
   }
 }
 
 fn Frame.y(self, shift: Shift) -> F64 {
   match shift {
-    :endlessly_slower => top + lane_height / 2.0
+    :endlessly_slower => @area.top + lane_height / 2.0
     :by(micros) => @up.y(micros)
-    :endlessly_faster => bottom - lane_height / 2.0
+    :endlessly_faster => @area.bottom - lane_height / 2.0
   }
 }
 
-fn undrawn_region(start: F64) -> List<Html> {
+fn Area.undrawn_region(self, start: F64, note_y: F64) -> List<Html> {
   var shapes = List<Html>()
-  if start < right {
-    shapes.push(svg.rectangle("undrawn", start, top, right - start, bottom - top))
+  if start < @right {
+    shapes.push(svg.rectangle("undrawn", start, @top, @right - start, @bottom - @top))
   }
 
-  if right - start >= 110.0 {
-    shapes.push(svg.label("note middle", (start + right) / 2.0, bottom - 36.0, "too few requests"))
+  if @right - start >= 110.0 {
+    shapes.push(svg.label("note middle", (start + @right) / 2.0, note_y, "too few requests"))
   }
 
   shapes
 }
 
+fn Area.lanes(self) -> List<Html> {
+  [@top, @bottom - lane_height].map(
+    y => svg.rectangle("lane", @left, y, @right - @left, lane_height)
+  )
+}
+
 fn Frame.grid(self, required: [Percentile]) -> List<Html> {
-  var shapes: List<Html> = [
-    svg.rectangle("lane", left, top, right - left, lane_height),
-    svg.rectangle("lane", left, bottom - lane_height, right - left, lane_height),
-  ]
+  var shapes = List<Html>()
   for percentile in @across.ticks(required) {
     x = @across.x(percentile)
     class = if required.has(percentile) { "strong middle" } else { "note middle" }
-    shapes.push(svg.vertical("grid", x, top + lane_height, bottom + 5.0))
-    shapes.push(svg.label(class, x, bottom + 19.0, wording.percentile_name(percentile)))
+    shapes.push(svg.vertical("grid", x, @area.top + lane_height, @area.bottom + 5.0))
+    shapes.push(svg.label(class, x, @area.bottom + 19.0, wording.percentile_name(percentile)))
   }
 
   for micros in @up.ticks() {
     y = @up.y(micros)
-    shapes.push(svg.horizontal(if micros == 0 { "zero" } else { "grid" }, left, right, y))
-    shapes.push(svg.label("note end", left - 8.0, y + 4.0, wording.signed_milliseconds(micros)))
+    class = if micros == 0 { "zero" } else { "grid" }
+    shapes.push(svg.horizontal(class, @area.left, @area.right, y))
+    shapes.push(
+      svg.label("note end", @area.left - 8.0, y + 4.0, wording.signed_milliseconds(micros))
+    )
   }
 
   shapes
@@ -126,12 +141,12 @@ fn Frame.band(self, drawn: [Placed]) -> Html {
 fn Frame.allowance_line(self, drawn: [Placed], allowed: Allowance) -> List<Html> {
   timed = drawn.filter(placed => placed.reading.current is not :timeout)
   spots: List<Spot> = match allowed {
-    :fixed(micros) => [left, right].map(x => Spot { x, y: @up.y(micros) })
+    :fixed(micros) => [@area.left, @area.right].map(x => Spot { x, y: @up.y(micros) })
     :relative(_) => timed.map(placed => Spot { x: placed.x, y: @up.y(placed.reading.allowed) })
   }
 
   ends = spots.last_items(1) + spots.first_items(1)
-  corners = ends.map(end => Spot { x: end.x, y: top + lane_height })
+  corners = ends.map(end => Spot { x: end.x, y: @area.top + lane_height })
   [svg.polygon("excess", spots + corners), svg.polyline("allowance", spots)]
 }
 
