@@ -31,6 +31,21 @@ pub fn draw(result: Comparison, policy: Policy) -> List<Html> {
   frame.plot(result, policy, note_y: bottom - 36.0) + captions()
 }
 
+pub const small_height = 238.0
+
+// A small plot with axes of its own. Its labels begin at `start`, and its plot stops at `end`.
+pub fn draw_small(result: Comparison, policy: Policy, start: F64, end: F64, y: F64) -> List<Html> {
+  var area = Area { left: start, right: end, top: y + 22.0, bottom: y + small_height - 42.0 }
+
+  // Makes room for the longest label on the scale, at 7 pixels a character.
+  ticks = Frame(area, result.points, policy.allowance).up.ticks()
+  longest = ticks.map(micros => wording.signed_milliseconds(micros).size).max() else 0
+  area.left += 8.0 + 7.0 * F64(max(longest, 6))
+
+  frame = Frame(area, result.points, policy.allowance)
+  frame.plot(result, policy, note_y: area.bottom - 7.0) + area.small_captions()
+}
+
 // `note_y` is where to say that there are too few requests, if there are.
 fn Frame.plot(self, result: Comparison, policy: Policy, note_y: F64) -> List<Html> {
   // The count beyond a percentile only falls as it rises, so the drawn ones come first, with no
@@ -128,6 +143,15 @@ fn captions() -> List<Html> {
     svg.label("note end", left - 8.0, bottom - 5.0, "-∞"),
     svg.label("note", left + 8.0, bottom - 7.0, "the current release may time out"),
     svg.label("note middle", (left + right) / 2.0, bottom + 38.0, "Percentile of response time"),
+  ]
+}
+
+fn Area.small_captions(self) -> List<Html> {
+  [
+    svg.label("note", @left, @top - 8.0, "Trial minus current, in ms"),
+    svg.label("note end", @left - 8.0, @top + 12.0, "+∞"),
+    svg.label("note end", @left - 8.0, @bottom - 4.0, "-∞"),
+    svg.label("note middle", (@left + @right) / 2.0, @bottom + 36.0, "Percentile of response time"),
   ]
 }
 

@@ -194,3 +194,34 @@ test "every time is drawn on the scale, and only timeouts are in the lanes" (
   expect spots_in(shapes, "allowance").all(spot => place_of(spot) is :scale)
   expect spots_in(shapes, "marker").all(spot => top <= spot.y <= bottom)
 }
+
+test "a small plot's curve, band and allowance can be read off its own axes" {
+  current = dealt([Batch { count: 6000, ms: 100 }, Batch { count: 4000, ms: 500 }])
+  trial = dealt([Batch { count: 6000, ms: 0 }, Batch { count: 4000, ms: 600 }])
+  policy = Policy { ..traffic.policy, required: [50, 90], allowance: :fixed(100_000) }
+  shapes = draw_small(comparison.compare(current, trial, policy), policy, 500.0, 900.0, y: 40.0)
+  for (percentile, ms) in [(50, "-100"), (90, "+100")] {
+    spot = spots_in(shapes, each("shift", "band"))[percentile - 1]
+    expect spot.x == label_at(shapes, "p{percentile}").x
+    expect (spot.y + 4.0).to_fixed(1) == label_at(shapes, ms).y.to_fixed(1)
+  }
+
+  expect spots_in(shapes, "allowance").map(spot => (spot.y + 4.0).to_fixed(1))
+    == List.filled(2, label_at(shapes, "+100").y.to_fixed(1))
+}
+
+test "a small plot stays in its place, and its scale has more labels than 0" (
+  current: List<Row>,
+  trial: List<Row>,
+  allowed: Allowance,
+  percentile: Percentile,
+) {
+  policy = Policy { ..traffic.policy, required: [percentile], allowance: allowed, min_beyond: 1 }
+  result = comparison.compare(log_of(current), log_of(trial), policy)
+  shapes = draw_small(result, policy, 500.0, 900.0, y: 40.0)
+  expect spots_in(shapes, "")
+    .all(spot => 500.0 < spot.x <= 906.0 and 40.0 < spot.y < 40.0 + small_height)
+
+  // Two of these are the lanes'.
+  expect shapes.count(shape => shape.text().starts_with("<text class='note end'")) >= 4
+}

@@ -2,7 +2,8 @@
 import markup
 import unicode
 import unicode/wrapping
-import ./by_type { Breakdown }
+import ./allowance { Allowance }
+import ./by_type { Breakdown, JudgedType }
 import ./chart
 import ./comparison { Comparison, Policy }
 import ./svg
@@ -22,7 +23,7 @@ pub fn draw(result: Comparison, policy: Policy) -> Text {
 }
 
 pub fn draw_by_type(result: Breakdown, policy: Policy) -> Text {
-  sections = comparison_sections(result.overall, policy)
+  sections = comparison_sections(result.overall, policy) + type_sections(result.types)
   page(result.verdict, wording.reasons_by_type(result, policy), sections)
 }
 
@@ -79,12 +80,14 @@ fn estimated_width(words: Str) -> F64 {
   8.0 * F64(narrow) + 14.5 * F64(unicode.display_width(words) - narrow)
 }
 
-fn legend(policy: Policy) -> Section {
-  allowed = match policy.allowance {
-    :fixed(_) => "allowed slowdown: {policy.allowance}"
-    :relative(_) => "allowed slowdown: {policy.allowance} of the current time"
+fn allowance_text(allowed: Allowance) -> Text {
+  match allowed {
+    :fixed(_) => "allowed slowdown: {allowed}"
+    :relative(_) => "allowed slowdown: {allowed} of the current time"
   }
+}
 
+fn legend(policy: Policy) -> Section {
   Section {
     shapes: [
       svg.horizontal("shift", 92.0, 120.0, 8.0),
@@ -94,7 +97,7 @@ fn legend(policy: Policy) -> Section {
       svg.rectangle("undrawn", 326.0, 1.0, 28.0, 14.0),
       svg.label("key", 362.0, 12.0, "under {policy.min_beyond} requests beyond"),
       svg.horizontal("allowance", 556.0, 584.0, 8.0),
-      svg.label("key", 592.0, 12.0, allowed),
+      svg.label("key", 592.0, 12.0, allowance_text(policy.allowance)),
     ],
     height: 24.0,
   }
@@ -143,4 +146,38 @@ fn footnotes(result: Comparison, policy: Policy) -> Section {
     ],
     height: 10.0 + 3.0 * line_height,
   }
+}
+
+const most_panels = 6
+const panel_width = 420.0
+
+fn type_sections(types: [JudgedType]) -> List<Section> {
+  if types.is_empty() { return [] }
+  var sections: List<Section> = [
+    Section { shapes: [svg.label("title", left, 24.0, "Each type alone")], height: 28.0 },
+  ]
+  for pair in types.first_items(most_panels).chunks(2) {
+    var shapes = panel(pair[0], left)
+    if pair.get(1) is some(second) { shapes.append(panel(second, right - panel_width)) }
+    sections.push(Section { shapes, height: 46.0 + chart.small_height })
+  }
+
+  if types.size > most_panels {
+    rest = "And {wording.counted(types.size - most_panels, "more type")}, judged but not drawn."
+    sections.push(Section { shapes: [svg.label("key", left, 12.0, rest)], height: 24.0 })
+  }
+
+  sections
+}
+
+fn panel(judged: JudgedType, start: F64) -> List<Html> {
+  (end, outcome) = (start + panel_width, judged.alone.verdict)
+  var shapes: List<Html> = [
+    svg.horizontal("grid", start, end, 0.0),
+    svg.label("strong", start, 19.0, wording.quoted(judged.name)),
+    svg.label("strong {outcome.name}", start, 38.0, wording.headline(outcome)),
+    svg.label("note end", end, 38.0, allowance_text(judged.policy.allowance)),
+  ]
+  shapes.append(chart.draw_small(judged.alone, judged.policy, start, end, y: 42.0))
+  shapes
 }

@@ -1,7 +1,7 @@
 import ./bands { Resampling }
 import ./logs { RequestLog }
 import ./percentiles
-import ./traffic { Batch, dealt, steady }
+import ./traffic { Batch, dealt, median_policy, naming, steady }
 import ./traffic_share { Part, ShareChange }
 
 // Reads a section's labels as a viewer would: from the top down, and each line from the left.
@@ -225,4 +225,49 @@ test "the page grows with its table, so that no section is covered or cut off" {
   }
 
   expect lowest < pixels(between(picture, "viewBox='0 0 960 ", "'"))
+}
+
+// Types that are named t1, t2 and so on. The trial's last one is too slow.
+fn numbered_types(count: Int) -> Breakdown {
+  current = List.filled_by(count, at => Batch { name: "t{at + 1}", count: 20, ms: 100 })
+  var trial = copy current
+  trial[count - 1].ms = 200
+  by_type.judge(dealt(current), dealt(trial), median_policy, naming(["t1"]))
+}
+
+fn groups_in(picture: Str) -> List<Text> {
+  picture.split_text("<g ").map(group => "{group.cut_text("</g>").0}")[1..]
+}
+
+test "the first six types get a panel, in order, and a line counts the rest" {
+  groups = groups_in(draw_by_type(numbered_types(8), median_policy))
+  (usual, own) = ("allowed slowdown: 20ms", "allowed slowdown: 50ms")
+  expect groups[5..].map(group => lines_of(group).first_items(2).join(" / ")) == [
+    "Each type alone",
+    "&quot;t8&quot; | &quot;t1&quot; / FAIL | {usual} | PASS | {own}",
+    "&quot;t2&quot; | &quot;t3&quot; / PASS | {usual} | PASS | {usual}",
+    "&quot;t4&quot; | &quot;t5&quot; / PASS | {usual} | PASS | {usual}",
+    "And 2 more types, judged but not drawn.",
+  ]
+  expect groups[6].contains("class='strong failed'") and groups[6].contains("class='strong passed'")
+}
+
+test "no type is counted unless it lacks a panel" {
+  count = each(1, 5, 6, 7)
+  picture = draw_by_type(numbered_types(count), median_policy)
+  expect picture.count(">Trial minus current, in ms<") == min(count, 6)
+  expect picture.contains("not drawn") == (count == 7)
+  expect picture.contains(">And 1 more type,") == (count == 7)
+}
+
+test "each panel has its own type's plot, below the overall comparison as it was" {
+  result = numbered_types(2)
+  groups = groups_in(draw_by_type(result, median_policy))
+  before = groups_in(draw(result.overall, median_policy))
+  for at in 1..5 { expect groups[at].cut('>').1 == before[at].cut('>').1 }
+
+  for (judged, start) in [(result.types[0], 36.0), (result.types[1], 504.0)] {
+    shapes: Html = "{chart.draw_small(judged.alone, judged.policy, start, start + 420.0, y: 42.0)}"
+    expect groups[6].contains(shapes.xml())
+  }
 }

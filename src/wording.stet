@@ -79,7 +79,7 @@ pub fn table_row(point: Point) -> List<Text> {
   row
 }
 
-fn counted(count: Int, noun: Str) -> Text {
+pub fn counted(count: Int, noun: Str) -> Text {
   if count == 1 { "1 {noun}" } else { "{count.with_commas()} {noun}s" }
 }
 
