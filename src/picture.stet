@@ -1,11 +1,11 @@
 // The whole SVG: the verdict, the chart, and the figures behind them.
 import markup
-import unicode
 import unicode/wrapping
 import ./allowance { Allowance }
 import ./by_type { Breakdown, JudgedType }
 import ./chart
 import ./comparison { Comparison, Policy }
+import ./fitting
 import ./svg
 import ./verdict { Point, Verdict }
 import ./wording
@@ -19,12 +19,19 @@ const line_height = 20.0
 data Section { shapes: List<Html>, height: F64 }
 
 pub fn draw(result: Comparison, policy: Policy) -> Text {
-  page(result.verdict, wording.reasons(result, policy), comparison_sections(result, policy))
+  reasons = wording.reasons(result, policy)
+  top = heading(result.verdict, reasons, (y, line) => svg.label("reason", left, y, line))
+  page(result.verdict, reasons, [top] + comparison_sections(result, policy))
 }
 
 pub fn draw_by_type(result: Breakdown, policy: Policy) -> Text {
-  sections = comparison_sections(result.overall, policy) + type_sections(result.types)
-  page(result.verdict, wording.reasons_by_type(result, policy), sections)
+  reasons = wording.reasons_by_type(result, policy)
+  top = heading(result.verdict, reasons, (y, line) => {
+    fitting.label("reason", left, y, line, font_size: 14.0, room: right - left)
+  })
+
+  sections = [top] + comparison_sections(result.overall, policy) + type_sections(result.types)
+  page(result.verdict, reasons, sections)
 }
 
 fn comparison_sections(result: Comparison, policy: Policy) -> List<Section> {
@@ -36,9 +43,9 @@ fn comparison_sections(result: Comparison, policy: Policy) -> List<Section> {
   ]
 }
 
-fn page(outcome: Verdict, reasons: [Text], body: [Section]) -> Text {
+fn page(outcome: Verdict, reasons: [Text], sections: [Section]) -> Text {
   var groups = List<Html>(), y = 24.0
-  for section in [heading(outcome, reasons)] + body {
+  for section in sections {
     groups.push(svg.moved_down(y, section.shapes))
     y += section.height + 12.0
   }
@@ -56,7 +63,7 @@ fn page(outcome: Verdict, reasons: [Text], body: [Section]) -> Text {
 
 const style: Html = embed "style.html"
 
-fn heading(outcome: Verdict, reasons: [Text]) -> Section {
+fn heading(outcome: Verdict, reasons: [Text], label_line: fn(F64, Str) -> Html) -> Section {
   badge_width = 176.0
   var shapes: List<Html> = [
     svg.label("title", left, 24.0, "Response times: trial against current release"),
@@ -64,20 +71,12 @@ fn heading(outcome: Verdict, reasons: [Text]) -> Section {
     svg.label("verdict middle", right - badge_width / 2.0, 23.0, wording.headline(outcome)),
   ]
   var y = 32.0
-  for line in wrapping.at_spaces(reasons.join("\n"), right - left, estimated_width) {
+  for line in wrapping.at_spaces(reasons.join("\n"), right - left, fitting.estimated_width) {
     y += line_height
-    shapes.push(svg.label("reason", left, y, line))
+    shapes.push(label_line(y, line))
   }
 
   Section { shapes, height: y + 8.0 }
-}
-
-const narrow_characters = ascii_set("abcdefghijklnopqrstuvxyz0123456789 \"',-./:_")
-
-// The viewer chooses the font, so this errs on the wide side.
-fn estimated_width(words: Str) -> F64 {
-  narrow = words.bytes.count(byte => narrow_characters.has(byte))
-  8.0 * F64(narrow) + 14.5 * F64(unicode.display_width(words) - narrow)
 }
 
 fn allowance_text(allowed: Allowance) -> Text {
@@ -172,9 +171,10 @@ fn type_sections(types: [JudgedType]) -> List<Section> {
 
 fn panel(judged: JudgedType, start: F64) -> List<Html> {
   (end, outcome) = (start + panel_width, judged.alone.verdict)
+  name = wording.quoted(judged.name)
   var shapes: List<Html> = [
     svg.horizontal("grid", start, end, 0.0),
-    svg.label("strong", start, 19.0, wording.quoted(judged.name)),
+    fitting.label("strong", start, 19.0, name, font_size: 13.0, room: panel_width),
     svg.label("strong {outcome.name}", start, 38.0, wording.headline(outcome)),
     svg.label("note end", end, 38.0, allowance_text(judged.policy.allowance)),
   ]

@@ -271,3 +271,74 @@ test "each panel has its own type's plot, below the overall comparison as it was
     expect groups[6].contains(shapes.xml())
   }
 }
+
+data Box { left: F64, right: F64, top: F64, bottom: F64 }
+
+// Where a label of ASCII or ∞ is. Bold text is taken to be a tenth wider.
+fn box_of(label: Str, group_top: F64) -> Box {
+  class = between(label, "class='", "'")
+  var size = if class.contains("title") {
+    21.0
+  } else if class.contains("note") {
+    12.0
+  } else {
+    13.0
+  }
+
+  if label.contains("' style='") { size = pixels(between(label, "font-size: ", "px")) }
+
+  words = between(label, ">", "</text>").replace("&#39;", "'").replace("∞", "W").replace("…", "@")
+  span = width_of(words, size) * if class.contains("strong") { 1.1 } else { 1.0 }
+  before = if class.contains("end") {
+    span
+  } else if class.contains("middle") {
+    span / 2.0
+  } else {
+    0.0
+  }
+
+  (x, y) = (pixels(between(label, " x='", "'")), group_top + pixels(between(label, " y='", "'")))
+  Box { left: x - before, right: x - before + span, top: y - 0.9 * size, bottom: y + 0.2 * size }
+}
+
+type Digits = Int where 0 <= it <= 12
+
+test "no label of a panel overlaps another or runs off, whatever the names and figures" (
+  types: [(Printable, Digits, Digits, Allowance); 7],
+  percentile: percentiles.Percentile,
+) {
+  var current = List<Batch>(), trial = List<Batch>(), type_policy = naming([])
+  for at, (byte, before, after, allowed) in types {
+    name = "{at}" + "{Char(byte)}".repeat(10 * at)
+    current.push(Batch { name, count: 30, ms: 10.pow(before) })
+    trial.push(Batch { name, count: 10 * at + 1, ms: 10.pow(after) })
+    type_policy.allowances[name] = allowed
+  }
+
+  policy = Policy { ..median_policy, required: [percentile] }
+  picture = draw_by_type(by_type.judge(dealt(current), dealt(trial), policy, type_policy), policy)
+  height = pixels(between(picture, "viewBox='0 0 960 ", "'"))
+  boxes = groups_in(picture)[4..].flat_map(group => {
+    top = pixels(between(group, "translate(0 ", ")"))
+    group.lines().filter(line => line.starts_with("<text ")).map(label => box_of(label, top))
+  })
+
+  for at, box in boxes {
+    expect 0.0 < box.left and box.right < 960.0 and box.bottom < height
+    expect boxes[..at].all(other => {
+      other.right <= box.left
+        or box.right <= other.left
+        or other.bottom <= box.top
+        or box.bottom <= other.top
+    })
+  }
+}
+
+test "an odd name is kept in its place, in the reasons and on its panel, and adds no markup" {
+  log = dealt([Batch { name: "<b>&\u{FFFF}\u{202E}" + "‱".repeat(99), count: 1, ms: 1 }])
+  picture = draw_by_type(by_type.judge(log, log, median_policy, naming([])), median_policy)
+  labels = picture.lines().filter(line => line.starts_with("<text ") and line.contains("‱"))
+  expect labels.size == 2 and labels.all(label => label.contains("&lt;b&gt;&amp;��‱"))
+  expect pixels(between(labels[0], "textLength='", "'")) <= right - left
+  expect pixels(between(labels[1], "textLength='", "'")) <= panel_width
+}

@@ -9,6 +9,16 @@ pub fn label(class: Str, x: F64, y: F64, words: Str) -> Html {
   "<text class='{class}' x='{tenths(x)}' y='{tenths(y)}'>{words}</text>\n"
 }
 
+// If it has a `width`, the viewer squeezes or stretches it to that.
+pub fn sized_label(class: Str, x: F64, y: F64, words: Str, font_size: F64, width: F64?) -> Html {
+  size = (font_size * 10.0).floor() / 10.0
+  if width is some(pixels) {
+    return "<text class='{class}' x='{tenths(x)}' y='{tenths(y)}' style='font-size: {size}px' textLength='{tenths(pixels)}' lengthAdjust='spacingAndGlyphs'>{words}</text>\n"
+  }
+
+  "<text class='{class}' x='{tenths(x)}' y='{tenths(y)}' style='font-size: {size}px'>{words}</text>\n"
+}
+
 pub fn rectangle(class: Str, x: F64, y: F64, width: F64, height: F64) -> Html {
   "<rect class='{class}' x='{tenths(x)}' y='{tenths(y)}' width='{tenths(width)}' height='{tenths(height)}'/>\n"
 }
