@@ -1,4 +1,6 @@
 // Judges each type of request alone, as well as all of them together.
+part proofs/by_type
+
 import ./allowance { Allowance }
 import ./comparison { Comparison, Policy }
 import ./logs { RequestLog }
@@ -43,9 +45,78 @@ pub fn judge(
   policy: Policy,
   type_policy: TypePolicy,
 ) -> Breakdown {
+  // The overall comparison is that of a run without --by-type.
+  claim result.overall == comparison.compare(old current, trial, policy)
+  claim result.types == judge_types(old current, trial, policy, type_policy)
+  claim every name: Text {
+    result.missing.has(name)
+      == (type_policy.allowances.has(name) and not is_compared(name, old current, trial))
+  }
+
+  claim (result.verdict is :failed)
+    == (result.overall.has_enough_minutes
+      and (result.overall.verdict is :failed
+        or result.types.any(each => each.alone.verdict is :failed)))
+  claim (result.verdict is :passed)
+    == (result.overall.verdict is :passed
+      and result.missing.is_empty()
+      and result.types.all(each => {
+        each.alone.verdict is :passed or (each.is_minor and each.alone.verdict is :keep_waiting)
+      }))
+
+  // Whatever is minor or left out, a pass hides no type that would fail in a run of its own.
+  claim every name: Text {
+    if comparison.compare(
+      (old current).only(name),
+      trial.only(name),
+      policy_for(name, policy, type_policy),
+    ) returns alone {
+      not (result.verdict is :passed and alone.verdict is :failed)
+    }
+  } by {
+    pass_compares_trial_type(old current, trial, policy, name)
+    waits_without_trial(old current, trial, policy_for(name, policy, type_policy), name)
+  }
+
+  types = judge_types(current, trial, policy, type_policy)
+  missing = type_policy.allowances.keys().filter(name => not types.any(each => each.name == name))
+  overall = comparison.compare(current, trial, policy)
+  decision = decide(overall, types, missing)
+  Breakdown { overall, types, missing: missing.sorted(), verdict: decision }
+}
+
+fn judge_types(
+  current: RequestLog,
+  trial: RequestLog,
+  policy: Policy,
+  type_policy: TypePolicy,
+) -> List<JudgedType> {
+  // The types that the overall comparison compares are judged, each as in a run on just its rows.
+  claim every name: Text {
+    result.any(each => each.name == name) == is_compared(name, current, trial)
+  }
+
+  claim every each in result {
+    each.policy == policy_for(each.name, policy, type_policy)
+      and each.alone
+        == comparison.compare(current.only(each.name), trial.only(each.name), each.policy)
+  }
+
+  // A minor type isn't named, and has under the limit of the current release's compared requests.
+  spec kept = current.during(trial)
+  spec all_compared =
+    matching.shared_types(kept, trial, :current).sum(each => kept.of_type(each.name).size)
+  claim every each in result { each.requests == kept.of_type(each.name).size }
+  claim every each in result {
+    each.is_minor
+      == (not type_policy.allowances.has(each.name)
+        and 100_000 * each.requests < type_policy.minor_under.units * all_compared)
+  }
+
   // In the current release's mix, a type's share is its plain count of compared requests.
   compared = matching.shared_types(current.during(trial), trial, :current)
   total = compared.sum(each => Int(each.share))
+  prove total == all_compared
   var types = compared.map(each => {
     named = type_policy.allowances.get(each.name)
     own_policy = Policy { ..policy, allowance: named else policy.allowance }
@@ -58,11 +129,29 @@ pub fn judge(
     }
   })
 
+  prove every name: Text { kept.by_type.has(name) == not kept.of_type(name).is_empty() }
+  prove every name: Text {
+    compared.map(each => each.name).has(name) == is_compared(name, current, trial)
+  }
+
+  prove types.map(each => each.name) == compared.map(each => each.name)
+  spec unsorted = types
+  prove every name: Text {
+    unsorted.any(each => each.name == name) == is_compared(name, current, trial)
+  }
+
   types.sort_by(each => (Int(each.standing()), -each.requests, each.name[..]))
-  missing = type_policy.allowances.keys().filter(name => not types.any(each => each.name == name))
-  overall = comparison.compare(current, trial, policy)
-  decision = decide(overall, types, missing)
-  Breakdown { overall, types, missing: missing.sorted(), verdict: decision }
+  types
+}
+
+// Whether both releases have this type in the trial's minutes.
+spec fn is_compared(name: Str, current: RequestLog, trial: RequestLog) -> Bool {
+  trial.by_type.has(name) and current.of_type(name).any(request => trial.has_minute(request.minute))
+}
+
+spec fn policy_for(name: Str, policy: Policy, type_policy: TypePolicy) -> Policy {
+  own = type_policy.allowances.get(name) else return policy
+  Policy { ..policy, allowance: own }
 }
 
 fn decide(overall: Comparison, types: [JudgedType], missing: [Text]) -> Verdict {

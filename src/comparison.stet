@@ -129,6 +129,7 @@ pub fn compare(take current_log: RequestLog, trial_log: RequestLog, policy: Poli
   // The table has the required points of the plot, and they settle the verdict whenever they can.
   spec has_enough_minutes =
     has_cover and is_steady and min(result.current.worth, result.trial.worth) >= policy.min_minutes
+  claim result.has_enough_minutes == has_enough_minutes
   claim result.required_points.map(point => point.percentile) == policy.required
   claim every point in result.required_points { result.points.has(point) }
   claim (result.verdict is :passed)

@@ -87,6 +87,11 @@ pub fn RequestLog.during(take self, other: RequestLog) -> RequestLog {
       == (old self).of_type(name).filter(request => other.has_minute(request.minute))
   }
 
+  claim every name: Text {
+    result.by_type.has(name)
+      == (old self).of_type(name).any(request => other.has_minute(request.minute))
+  }
+
   minutes = other.minutes()
   var by_type = take @by_type
   for _, edit requests in by_type { requests.retain(request => minutes.has(request.minute)) }
@@ -101,6 +106,10 @@ pub fn RequestLog.during(take self, other: RequestLog) -> RequestLog {
 
 // The log that would have been read from just this type's rows.
 pub fn RequestLog.only(self, name: Str) -> RequestLog {
+  claim result.of_type(name) == @of_type(name)
+  claim every other, _ in result.by_type { other == name }
+  claim result.by_type.is_empty() == not @by_type.has(name)
+
   var by_type = Map<Text, List<Request>>()
   if @by_type.get(name) is some(requests) { by_type[name] = requests }
   RequestLog { by_type }

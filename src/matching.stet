@@ -52,6 +52,8 @@ pub fn shared_types(current: RequestLog, trial: RequestLog, mix: Mix) -> List<Sh
     each.share == if mix is :even { 1 } else { current.of_type(each.name).size }
   }
 
+  claim if trial.by_type.is_empty() { result.is_empty() }
+
   current.by_type.filter_map((name, requests) => {
     if not trial.by_type.has(name) { return none }
     SharedType {
@@ -82,6 +84,7 @@ pub fn minutes_of(log: RequestLog, types: [SharedType]) -> Map<Int, Int> {
   }
 
   claim every minute: Int { (result.get(minute) else 0) == count_in(minute, log, types) }
+  claim if types.is_empty() { result.is_empty() }
 
   var minutes = Map<Int, Int>()
   for at, request_type in types {
