@@ -6,6 +6,8 @@ set -eu
 python3 "$(dirname "$0")/../examples/make_logs.py" . 1440 1400
 "$PROGRAM" current.csv healthy.csv -o day.svg
 grep -q ">2,016,000 requests, $(grep -c timeout current.csv) timeouts, 1,440 minutes" day.svg
+"$PROGRAM" current.csv healthy.csv -o day.svg --by-type 2> summary
+[ "$(grep -c '^Type ".*": PASS$' summary)" = 3 ]
 
 # Every request has a type of its own, so most percentiles land on an exact tie of weights.
 awk 'NR == 1 { print } NR > 1 && NR % 1008 == 1 { $2 = "t" NR; print }' FS=, OFS=, current.csv > types.csv
@@ -14,3 +16,10 @@ code=0
 "$PROGRAM" types.csv same.csv -o types.svg || code=$?
 [ "$code" = 3 ]
 grep -q '>2,000 requests' types.svg
+
+# Each of them is judged, though only six are drawn.
+code=0
+"$PROGRAM" types.csv same.csv -o types.svg --by-type 2> summary || code=$?
+[ "$code" = 3 ]
+[ "$(grep -c '^Type "t[0-9]*": KEEP WAITING$' summary)" = 2000 ]
+grep -q '>And 1,994 more types,' types.svg

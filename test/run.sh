@@ -40,3 +40,13 @@ expect_text err "13,500 requests, $(grep -c timeout timeouts.csv) timeouts"
 
 expect_exit 3 "$PROGRAM" current.csv early.csv
 expect_text err 'Too few requests lie beyond p99:'
+
+expect_exit 1 "$PROGRAM" current.csv slow.csv --by-type --allow-for sign=50ms -o types.svg
+python3 -c 'import xml.dom.minidom; xml.dom.minidom.parse("types.svg")'
+expect_text err 'Too slow when judged alone: "sign".'
+
+# A type's summary is that of a run on just its rows, with its allowance.
+sed -n '/^Type "sign"/,/^trial:/p' err | sed '1s/^Type "sign": //' > judged
+for log in current slow; do grep -e '^time,' -e ',sign,' $log.csv > sign_$log.csv; done
+expect_exit 1 "$PROGRAM" sign_current.csv sign_slow.csv --allow 50ms
+cmp err judged
