@@ -49,3 +49,4 @@ With `--by-type`, rules 1, 2 and 9 hold within each comparison: the overall one,
 - A type with exactly the `--minor` percentage isn't minor, and `--mix` makes no difference to which types are.
 - `--allow-for` never changes the overall comparison, so a type that's within its own allowance can still fail the trial there.
 - The type in `--allow-for` loses the spaces around it, as a log's does, and then has to match exactly. Naming it twice is an error even with the same allowance. Types are put in order of name by their bytes, so capitals come first.
+- A panel shows a type's name as the summary does, in smaller letters if it's wide. With `--by-type`, the picture keeps at most two accents on a letter, and squeezes or stretches a line to a set width if it has characters whose width can't be guessed.
