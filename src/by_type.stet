@@ -76,6 +76,7 @@ pub fn judge(
   } by {
     // Either the type was judged, or the trial has none of it.
     pass_compares_trial_type(old current, trial, policy, name)
+
     // With none of it, a run of its own has no minutes, and so no verdict.
     waits_without_trial(old current, trial, policy_for(name, policy, type_policy), name)
   }
