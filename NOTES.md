@@ -1,7 +1,7 @@
 # Notes
 
 ## Open questions
-None.
+- Should the totals leave out the requests from before `--since`? The ticket doesn't list the totals among what matches logs cut by hand, and rules 3 and 7 say that every request and timeout is counted. So they're still of the whole logs, and each line says how many requests were before the cutoff.
 
 ## Rules that must always hold
 1. A trial never passes unless the whole band is within the allowance at every required percentile, and never fails unless the whole band is above it at one of them.
@@ -16,6 +16,7 @@ None.
 10. There's no pass or fail if the trial's share of traffic changed.
 11. With `--by-type`, a trial never passes if any type fails alone, or if it wouldn't pass without the option.
 12. A type's figures and verdict are exactly those of a run on just its rows, with its allowance.
+13. No request from before `--since` has any say in the verdict. It changes nothing but the totals, overall and for each type.
 
 With `--by-type`, rules 1, 2 and 9 hold within each comparison: the overall one, and each type's. So one type's band can fail the trial, and a minor type that's still waiting doesn't prevent a pass. Rules 8 and 10 hold within each too, and if they rule out an overall verdict, the trial waits whatever the types show.
 
@@ -50,3 +51,5 @@ With `--by-type`, rules 1, 2 and 9 hold within each comparison: the overall one,
 - `--allow-for` never changes the overall comparison, so a type that's within its own allowance can still fail the trial there.
 - The type in `--allow-for` loses the spaces around it, as a log's does, and then has to match exactly. Naming it twice is an error even with the same allowance. Types are put in order of name by their bytes, so capitals come first.
 - A panel shows a type's name as the summary does, in smaller letters if it's wide. With `--by-type`, the picture keeps at most two accents on a letter, and squeezes or stretches a line to a set width if it has characters whose width can't be guessed.
+- With `--since`, every rule but those on totals and on reading rows is about the requests from that time on. An earlier request is counted as "before the cutoff", and never also as outside the trial's minutes. A type that both releases had only earlier isn't named or judged, unless `--allow-for` names it, which keeps the trial waiting.
+- `--since` can cut a minute in two, and what's left of it counts as a minute. A request at exactly that time is judged. The time is read just as a log's is: spaces around it and digits past a nanosecond are dropped, and a leap second is the next second. It's shown with its fraction of a second, if it has one.
