@@ -1,6 +1,6 @@
 // Reads one release's requests from CSV, a line at a time.
 import csv
-import time
+import time { Timestamp }
 import ./response { Response, says_timeout }
 
 // `minute` counts from the start of 1970, in UTC.
@@ -115,6 +115,13 @@ pub fn RequestLog.only(self, name: Str) -> RequestLog {
   RequestLog { by_type }
 }
 
+// A whole log, split at a cutoff. With no cutoff, every request is judged.
+pub data SplitLog { earlier: RequestLog = RequestLog(), judged: RequestLog = RequestLog() }
+
+pub spec fn SplitLog.requests(self) -> Int { @earlier.requests() + @judged.requests() }
+
+pub spec fn SplitLog.timeouts(self) -> Int { @earlier.timeouts() + @judged.timeouts() }
+
 pub type Problem = not_csv(csv.ErrorKind) | bad_header | bad_time | blank_type | bad_response
 
 pub fn Problem.message(self) -> Text {
@@ -129,12 +136,12 @@ pub fn Problem.message(self) -> Text {
 
 pub data InvalidLine { line: Int, problem: Problem }
 
-pub unique type Reader { rows: csv.LineReader, log: RequestLog = RequestLog() }
+pub unique type Reader { rows: csv.LineReader, since: Timestamp?, log: SplitLog = SplitLog {} }
 
 // Other columns may share a name. `check_header` refuses a repeat of one that's read.
-pub fn Reader.new() -> Reader {
+pub fn Reader.new(since: Timestamp?) -> Reader {
   header_rules = csv.HeaderRules { duplicate_names: :first }
-  Reader { rows: csv.named_line_reader_with(csv.Options { header_rules }) }
+  Reader { rows: csv.named_line_reader_with(csv.Options { header_rules }), since }
 }
 
 // A bad row is never skipped, since it might be the slow request that matters.
@@ -149,7 +156,7 @@ pub fn Reader.add_line(edit self, line: [u8]) {
 
   had_header = not @rows.names.is_empty()
   match @rows.add_line(line) {
-    :row => add_row(edit @log, @rows) catch problem {
+    :row => add_row(edit @log, @rows, @since) catch problem {
       fail InvalidLine { line: @rows.line, problem }
     }
     :invalid(kind) => fail InvalidLine { line: @rows.error_line(), problem: :not_csv(kind) }
@@ -158,12 +165,12 @@ pub fn Reader.add_line(edit self, line: [u8]) {
 }
 
 // There's one more request, and one more timeout exactly if the row's `ms` says so.
-spec fn has_counted(before: RequestLog, after: RequestLog, ms: Str) -> Bool {
+spec fn has_counted(before: SplitLog, after: SplitLog, ms: Str) -> Bool {
   after.requests() == before.requests() + 1
     and after.timeouts() == before.timeouts() + if says_timeout(ms) { 1 } else { 0 }
 }
 
-pub fn Reader.finish(take self) -> RequestLog {
+pub fn Reader.finish(take self) -> SplitLog {
   claim if succeeds { identical(result, old @log) }
 
   if @rows.end() is :invalid(kind) {
@@ -184,12 +191,21 @@ fn Reader.check_header(self) {
   }
 }
 
-fn add_row(edit log: RequestLog, rows: csv.LineReader) {
-  moment = time.parse(cell(rows, "time")) else fail Problem.bad_time
+fn add_row(edit log: SplitLog, rows: csv.LineReader, since: Timestamp?) {
+  sent = parse_time(cell(rows, "time")) else fail Problem.bad_time
   type_name = cell(rows, "type")
   if type_name.is_empty() { fail Problem.blank_type }
   outcome = response.parse(cell(rows, "ms")) else fail Problem.bad_response
-  log.add(type_name, Request { minute: moment.micros().floor_div(60_000_000), response: outcome })
+  request = Request { minute: sent.to_parts().0.floor_div(60), response: outcome }
+  if since is some(cutoff) and sent < cutoff {
+    log.earlier.add(type_name, request)
+  } else {
+    log.judged.add(type_name, request)
+  }
+}
+
+pub fn parse_time(text: Str) -> Timestamp? {
+  Timestamp.parse(text) catch _ { return none }
 }
 
 fn cell(rows: csv.LineReader, column: Str) -> Str {

@@ -1,5 +1,7 @@
-fn read_log(text: [u8]) -> RequestLog {
-  var reader = Reader.new()
+fn read_log(text: [u8]) -> RequestLog { read_split(text, since: none).judged }
+
+fn read_split(text: [u8], since: Timestamp?) -> SplitLog {
+  var reader = Reader.new(since)
   for line in text.split('\n') { reader.add_line(line) }
   reader.finish()
 }
@@ -97,4 +99,28 @@ test "a damaged file is read or refused" (position: u16, new_byte: u8?) {
   if new_byte is some(byte) { input[index] = byte } else { input.truncate(index) }
   log = read_log(input) catch _ { return }
   expect log.request_count() <= 3
+}
+
+fn is_judged(sent: Str, since: Str) -> Bool {
+  log = read_split("time,type,ms\n{sent},sign,timeout", Timestamp.parse(since))
+  expect log.earlier.timeout_count() + log.judged.timeout_count() == 1
+  log.judged.by_type.has("sign")
+}
+
+test "a request is judged from the cutoff on, to the nanosecond and in any zone" {
+  for (just_before, cutoff, same_time) in [
+    ("2027-01-08T11:29:59.999+02:00", "2027-01-08T09:30:00Z", "2027-01-07T23:30:00-10:00"),
+    ("2027-01-08T09:30:29Z", "2027-01-08T15:15:30+05:45", "2027-01-08T09:30:30.000Z"),
+    ("1969-12-31T23:59:59Z", "1969-12-31T23:59:59.000000001Z", "1969-12-31 23:59:59.000000001+00"),
+  ] {
+    expect not is_judged(just_before, since: cutoff)
+    expect is_judged(same_time, since: cutoff)
+    expect is_judged(cutoff, since: just_before)
+  }
+}
+
+test "a bad row is refused, however early it is" {
+  row = "2027-01-08T09:30:00{each(",sign,12", "Z, ,12", "Z,sign,-4", "Z,sign")}"
+  cutoff = Timestamp.parse("2028-01-01T00:00:00Z")
+  expect read_split("time,type,ms\n{row}", cutoff) fails InvalidLine { line: 2, .. }
 }

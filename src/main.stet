@@ -99,10 +99,10 @@ fn type_policy_from(options: Options) -> TypePolicy? {
 }
 
 fn read_log(file: cli.File) -> RequestLog {
-  var reader = logs.Reader.new()
+  var reader = logs.Reader.new(since: none)
   {
     io.reader(file.path()).each_line(line => reader.add_line(line))
-    reader.finish()
+    reader.finish().judged
   } catch logs.InvalidLine(invalid) {
     fail Failure { message: "{file.text()}, line {invalid.line}: {invalid.problem.message()}" }
   }
