@@ -22,11 +22,12 @@ pub data Policy {
 }
 
 // `requests` and `timeouts` are plain counts of the whole log. A request is compared if it isn't
-// set aside, and both releases then have its type.
+// before the cutoff or set aside, and both releases then have its type.
 pub data Release {
   requests: Int,
   timeouts: Int,
-  set_aside: Int,  // requests outside the trial's minutes
+  before_cutoff: Int = 0,
+  set_aside: Int,  // the other requests outside the trial's minutes
   minutes: Int,    // those with a compared request
   worth: Int,      // what those minutes are worth, which is less if the requests are bunched
   unmatched_types: List<Text>,

@@ -8,7 +8,8 @@ import ./allowance { Allowance, TypeAllowance }
 import ./bands { Confidence, ResampleCount, Resampling }
 import ./by_type { MinorLimit, TypePolicy }
 import ./comparison { Policy, Required }
-import ./logs { RequestLog }
+import ./cutoff
+import ./logs { SplitLog }
 import ./matching { Mix }
 import ./picture
 import ./verdict { Verdict }
@@ -98,11 +99,11 @@ fn type_policy_from(options: Options) -> TypePolicy? {
   TypePolicy { minor_under: options.minor else 5, allowances }
 }
 
-fn read_log(file: cli.File) -> RequestLog {
+fn read_log(file: cli.File) -> SplitLog {
   var reader = logs.Reader.new(since: none)
   {
     io.reader(file.path()).each_line(line => reader.add_line(line))
-    reader.finish().judged
+    reader.finish()
   } catch logs.InvalidLine(invalid) {
     fail Failure { message: "{file.text()}, line {invalid.line}: {invalid.problem.message()}" }
   }
@@ -128,10 +129,10 @@ fn run(options: Options) -> Verdict {
   current = read_log(options.current)
   trial = read_log(options.trial)
   (outcome, svg, summary) = if type_policy is some(rules) {
-    result = by_type.judge(current, trial, policy, rules)
+    result = cutoff.judge_by_type(current, trial, policy, rules)
     (result.verdict, picture.draw_by_type(result, policy), wording.summary_by_type(result, policy))
   } else {
-    result = comparison.compare(current, trial, policy)
+    result = cutoff.compare(current, trial, policy)
     (result.verdict, picture.draw(result, policy), wording.summary(result, policy))
   }
 
