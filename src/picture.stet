@@ -126,6 +126,9 @@ fn figures(points: [Point]) -> Section {
   Section { shapes, height: y + 8.0 }
 }
 
+// This many fit, even with billions of requests.
+const totals_per_line = 4
+
 fn footnotes(result: Comparison, policy: Policy) -> Section {
   mix = match policy.mix {
     :current => "the current release's mix of requests"
@@ -135,16 +138,23 @@ fn footnotes(result: Comparison, policy: Policy) -> Section {
   resamples = "{policy.resampling.count.with_commas()} resamples of whole minutes"
   method =
     "Both are weighted to {mix}. The band is from {resamples}, with seed {policy.resampling.seed}."
-  Section {
-    shapes: [
-      svg.label("strong", left, 14.0, "Current"),
-      svg.label("totals", left + 64.0, 14.0, wording.totals(result.current)),
-      svg.label("strong", left, 14.0 + line_height, "Trial"),
-      svg.label("totals", left + 64.0, 14.0 + line_height, wording.totals(result.trial)),
-      svg.label("note", left, 18.0 + 2.0 * line_height, method),
-    ],
-    height: 10.0 + 3.0 * line_height,
+  var shapes = List<Html>(), y = 14.0
+  for (name, release) in [("Current", result.current), ("Trial", result.trial)] {
+    shapes.push(svg.label("strong", left, y, name))
+    lines = wording.total_parts(release).chunks(totals_per_line).map(parts => parts.join(", "))
+    for line in lines.join(",\n").lines() {
+      shapes.push(svg.label("totals", left + 64.0, y, line))
+      y += line_height
+    }
   }
+
+  if policy.since is some(cutoff) {
+    shapes.push(svg.label("strong", left, y, wording.judged_since(cutoff)))
+    y += line_height
+  }
+
+  shapes.push(svg.label("note", left, y + 4.0, method))
+  Section { shapes, height: y + 16.0 }
 }
 
 const most_panels = 6

@@ -1,3 +1,4 @@
+import time { Timestamp }
 import ./bands { Resampling }
 import ./logs { RequestLog }
 import ./percentiles
@@ -301,22 +302,8 @@ fn box_of(label: Str, group_top: F64) -> Box {
   Box { left: x - before, right: x - before + span, top: y - 0.9 * size, bottom: y + 0.2 * size }
 }
 
-type Digits = Int where 0 <= it <= 12
-
-test "no label of a panel overlaps another or runs off, whatever the names and figures" (
-  types: [(Printable, Digits, Digits, Allowance); 7],
-  percentile: percentiles.Percentile,
-) {
-  var current = List<Batch>(), trial = List<Batch>(), type_policy = naming([])
-  for at, (byte, before, after, allowed) in types {
-    name = "{at}" + "{Char(byte)}".repeat(10 * at)
-    current.push(Batch { name, count: 30, ms: 10.pow(before) })
-    trial.push(Batch { name, count: 10 * at + 1, ms: 10.pow(after) })
-    type_policy.allowances[name] = allowed
-  }
-
-  policy = Policy { ..median_policy, required: [percentile] }
-  picture = draw_by_type(by_type.judge(dealt(current), dealt(trial), policy, type_policy), policy)
+// From the totals down, no label overlaps another or runs off the page.
+fn expect_labels_apart(picture: Str) {
   height = pixels(between(picture, "viewBox='0 0 960 ", "'"))
   boxes = groups_in(picture)[4..].flat_map(group => {
     top = pixels(between(group, "translate(0 ", ")"))
@@ -334,6 +321,25 @@ test "no label of a panel overlaps another or runs off, whatever the names and f
   }
 }
 
+type Digits = Int where 0 <= it <= 12
+
+test "no label of a panel overlaps another or runs off, whatever the names and figures" (
+  types: [(Printable, Digits, Digits, Allowance); 7],
+  percentile: percentiles.Percentile,
+) {
+  var current = List<Batch>(), trial = List<Batch>(), type_policy = naming([])
+  for at, (byte, before, after, allowed) in types {
+    name = "{at}" + "{Char(byte)}".repeat(10 * at)
+    current.push(Batch { name, count: 30, ms: 10.pow(before) })
+    trial.push(Batch { name, count: 10 * at + 1, ms: 10.pow(after) })
+    type_policy.allowances[name] = allowed
+  }
+
+  policy = Policy { ..median_policy, required: [percentile] }
+  picture = draw_by_type(by_type.judge(dealt(current), dealt(trial), policy, type_policy), policy)
+  expect_labels_apart(picture)
+}
+
 test "an odd name is kept in its place, in the reasons and on its panel, and adds no markup" {
   log = dealt([Batch { name: "<b>&\u{FFFF}\u{202E}" + "‱".repeat(99), count: 1, ms: 1 }])
   picture = draw_by_type(by_type.judge(log, log, median_policy, naming([])), median_policy)
@@ -341,4 +347,30 @@ test "an odd name is kept in its place, in the reasons and on its panel, and add
   expect labels.size == 2 and labels.all(label => label.contains("&lt;b&gt;&amp;��‱"))
   expect pixels(between(labels[0], "textLength='", "'")) <= right - left
   expect pixels(between(labels[1], "textLength='", "'")) <= panel_width
+}
+
+test "the cutoff is shown once, below the totals, which wrap so that billions of requests fit" {
+  policy = Policy { ..median_policy, since: Timestamp.parse("2027-01-08T11:30:00.123456789+02:00") }
+  (many, shown) = (99_999_999_999, "99,999,999,999")
+  var result = by_type.judge(steady(20, 100), steady(20, 100), policy, naming([]))
+  result.overall.trial = comparison.Release {
+    ..result.overall.trial,
+    requests: many,
+    timeouts: many,
+    before_cutoff: many,
+    minutes: 999_999,
+  }
+
+  result.overall.current = comparison.Release { ..result.overall.trial, set_aside: many }
+  picture = each(draw(result.overall, policy), draw_by_type(result, policy))
+  totals = "{shown} requests, {shown} timeouts, 999,999 minutes compared, "
+    + "{shown} requests before the cutoff"
+  expect lines_of(groups_in(picture)[4]).first_items(4) == [
+    "Current | {totals},",
+    "{shown} requests outside the trial's minutes",
+    "Trial | {totals}",
+    "Judged since 2027-01-08T09:30:00.123456789Z.",
+  ]
+  expect picture.count("Judged since") == 1
+  expect_labels_apart(picture)
 }

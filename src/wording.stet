@@ -83,18 +83,26 @@ pub fn counted(count: Int, noun: Str) -> Text {
   if count == 1 { "1 {noun}" } else { "{count.with_commas()} {noun}s" }
 }
 
-pub fn totals(release: Release) -> Text {
+pub fn totals(release: Release) -> Text { total_parts(release).join(", ") }
+
+pub fn total_parts(release: Release) -> List<Text> {
   var parts: List<Text> = [
     counted(release.requests, "request"),
     counted(release.timeouts, "timeout"),
     counted(release.minutes, "minute") + " compared",
   ]
+  if release.before_cutoff > 0 {
+    parts.push(counted(release.before_cutoff, "request") + " before the cutoff")
+  }
+
   if release.set_aside > 0 {
     parts.push(counted(release.set_aside, "request") + " outside the trial's minutes")
   }
 
-  parts.join(", ")
+  parts
 }
+
+pub fn judged_since(cutoff: time.Timestamp) -> Text { "Judged since {cutoff}." }
 
 // A sentence for each thing that stands in the way of a pass, or one to say that nothing does.
 pub fn reasons(result: Comparison, policy: Policy) -> List<Text> {
@@ -202,11 +210,11 @@ pub fn quoted(name: Str) -> Text {
 }
 
 pub fn summary(result: Comparison, policy: Policy) -> Text {
-  summary_of(result.verdict, reasons(result, policy), result)
+  summary_of(result.verdict, reasons(result, policy), result, policy)
 }
 
 pub fn summary_by_type(result: Breakdown, policy: Policy) -> Text {
-  var text = summary_of(result.verdict, reasons_by_type(result, policy), result.overall)
+  var text = summary_of(result.verdict, reasons_by_type(result, policy), result.overall, policy)
   for each in result.types {
     text.add("\n\nType {quoted(each.name)}: {summary(each.alone, each.policy)}")
   }
@@ -214,10 +222,10 @@ pub fn summary_by_type(result: Breakdown, policy: Policy) -> Text {
   text
 }
 
-fn summary_of(outcome: Verdict, sentences: [Text], result: Comparison) -> Text {
+fn summary_of(outcome: Verdict, sentences: [Text], result: Comparison, policy: Policy) -> Text {
   rows = [column_titles] + result.required_points.map(table_row)
   figures = unicode.format_table(rows, [:left, :right, :right, :right, :right, :right, :right])
-  """
+  var text = """
     {headline(outcome)}
     {sentences.join("\n")}
 
@@ -225,4 +233,6 @@ fn summary_of(outcome: Verdict, sentences: [Text], result: Comparison) -> Text {
     current: {totals(result.current)}
     trial:   {totals(result.trial)}
     """
+  if policy.since is some(cutoff) { text.add("\n{judged_since(cutoff)}") }
+  text
 }

@@ -1,4 +1,5 @@
-import ./logs
+import ./cutoff
+import ./logs { SplitLog }
 import ./traffic { Batch, dealt, median_policy, naming, steady }
 
 test "times keep their microseconds only when they're short" {
@@ -106,4 +107,20 @@ test "a type's name can't add a line to its summary" {
   log = dealt([Batch { name: "a\nPASS", count: 1, ms: 1 }])
   expect summary_by_type(by_type.judge(log, log, median_policy, naming([])), median_policy)
     .contains(" compared\n\nType \"a�PASS\": KEEP WAITING\n")
+}
+
+test "the summary counts the earlier requests apart, and ends with the cutoff in UTC" {
+  policy = Policy { ..median_policy, since: time.Timestamp.parse("1970-01-01T02:00:00.000+02:00") }
+  current = SplitLog {
+    earlier: steady(7, 1),
+    judged: dealt([Batch { count: 24, ms: 1 }], minutes: 12),
+  }
+
+  trial = SplitLog { earlier: steady(1, none), judged: steady(20, 1) }
+  expect summary(cutoff.compare(current, trial, policy), policy).lines().last_items(3) == [
+    "current: 31 requests, 0 timeouts, 10 minutes compared, 7 requests before the cutoff, "
+      + "4 requests outside the trial's minutes",
+    "trial:   21 requests, 1 timeout, 10 minutes compared, 1 request before the cutoff",
+    "Judged since 1970-01-01T00:00:00Z.",
+  ]
 }
