@@ -4,6 +4,7 @@
 import cli
 import io
 import system
+import time { Timestamp }
 import ./allowance { Allowance, TypeAllowance }
 import ./bands { Confidence, ResampleCount, Resampling }
 import ./by_type { MinorLimit, TypePolicy }
@@ -31,6 +32,7 @@ data Options {
   confidence: Confidence = 95,            // the band's confidence
   resamples: ResampleCount = 1000,        // how many times to resample the minutes
   seed: Int = 1,                          // the seed for resampling
+  since: Text?,                           // judge only the requests from this time on
   by_type: Bool,                          // also judge each type of request alone
   minor: MinorLimit?,                     // don't wait for a type under this share (5 by default)
   allow_for: List<TypeAllowance>,         // replaces --allow where that type is judged alone
@@ -44,6 +46,7 @@ Options is cli.Cli {
   required as "-p --require PERCENTILE",
   mix as "--mix",
   confidence as "--confidence PERCENT",
+  since as "--since TIME",
   minor as "--minor PERCENT",
   allow_for as "--allow-for TYPE=SLOWDOWN"
 }
@@ -76,7 +79,15 @@ fn policy_from(options: Options) -> Policy {
       count: options.resamples,
       confidence: options.confidence,
     },
+    since: cutoff_from(options),
   }
+}
+
+// Returns none without --since.
+fn cutoff_from(options: Options) -> Timestamp? {
+  text = try options.since
+  logs.parse_time(text.trim())
+    else fail Failure { message: "--since: {logs.Problem.bad_time.message()}" }
 }
 
 // Returns none without --by-type.
@@ -99,8 +110,8 @@ fn type_policy_from(options: Options) -> TypePolicy? {
   TypePolicy { minor_under: options.minor else 5, allowances }
 }
 
-fn read_log(file: cli.File) -> SplitLog {
-  var reader = logs.Reader.new(since: none)
+fn read_log(file: cli.File, since: Timestamp?) -> SplitLog {
+  var reader = logs.Reader.new(since)
   {
     io.reader(file.path()).each_line(line => reader.add_line(line))
     reader.finish()
@@ -126,8 +137,8 @@ fn run(options: Options) -> Verdict {
     }
   }
 
-  current = read_log(options.current)
-  trial = read_log(options.trial)
+  current = read_log(options.current, policy.since)
+  trial = read_log(options.trial, policy.since)
   (outcome, svg, summary) = if type_policy is some(rules) {
     result = cutoff.judge_by_type(current, trial, policy, rules)
     (result.verdict, picture.draw_by_type(result, policy), wording.summary_by_type(result, policy))

@@ -127,8 +127,9 @@ pub fn reasons(result: Comparison, policy: Policy) -> List<Text> {
     sentences.push("Too few requests lie beyond {names}: each release needs {policy.min_beyond}.")
   }
 
-  if not comparison.is_covered(result.trial.requests, result.uncovered) {
-    (missed, all) = (result.uncovered.with_commas(), counted(result.trial.requests, "request"))
+  judged = result.trial.requests - result.trial.before_cutoff
+  if not comparison.is_covered(judged, result.uncovered) {
+    (missed, all) = (result.uncovered.with_commas(), counted(judged, "request"))
     sentences.push("The current log misses the minutes of {missed} of the trial's {all}.")
   }
 
