@@ -140,6 +140,8 @@ pub unique type Reader { rows: csv.LineReader, since: Timestamp?, log: SplitLog 
 
 // Other columns may share a name. `check_header` refuses a repeat of one that's read.
 pub fn Reader.new(since: Timestamp?) -> Reader {
+  claim result.since == since and result.log.requests() == 0
+
   header_rules = csv.HeaderRules { duplicate_names: :first }
   Reader { rows: csv.named_line_reader_with(csv.Options { header_rules }), since }
 }
@@ -151,6 +153,16 @@ pub fn Reader.add_line(edit self, line: [u8]) {
       has_counted(old @log, @log, cell(@rows, "ms"))
     } else {
       identical(@log, old @log) and csv.LineReader.add_line returned :need_input
+    }
+  }
+
+  // A row from before the cutoff never reaches the requests that are judged, and any other does.
+  claim @since == old @since
+  claim if succeeds and csv.LineReader.add_line returned :row {
+    if is_before(cell(@rows, "time"), @since) {
+      identical(@log.judged, old @log.judged)
+    } else {
+      identical(@log.earlier, old @log.earlier)
     }
   }
 
@@ -168,6 +180,12 @@ pub fn Reader.add_line(edit self, line: [u8]) {
 spec fn has_counted(before: SplitLog, after: SplitLog, ms: Str) -> Bool {
   after.requests() == before.requests() + 1
     and after.timeouts() == before.timeouts() + if says_timeout(ms) { 1 } else { 0 }
+}
+
+spec fn is_before(time_cell: Str, since: Timestamp?) -> Bool {
+  since is some(cutoff)
+    and parse_time(time_cell) is some(sent)
+    and sent.to_parts() < cutoff.to_parts()
 }
 
 pub fn Reader.finish(take self) -> SplitLog {
