@@ -9,6 +9,11 @@ grep -q ">2,016,000 requests, $(grep -c timeout current.csv) timeouts, 1,440 min
 "$PROGRAM" current.csv healthy.csv -o day.svg --by-type 2> summary
 [ "$(grep -c '^Type ".*": PASS$' summary)" = 3 ]
 
+# Just its second half is judged, and the totals are still of the whole day.
+"$PROGRAM" current.csv healthy.csv -o day.svg --since 2027-01-08T21:00:00+02:00
+totals="2,016,000 requests, $(grep -c timeout current.csv) timeouts, 720 minutes compared"
+grep -q ">$totals, 1,008,000 requests before the cutoff<" day.svg
+
 # Every request has a type of its own, so most percentiles land on an exact tie of weights.
 awk 'NR == 1 { print } NR > 1 && NR % 1008 == 1 { $2 = "t" NR; print }' FS=, OFS=, current.csv > types.csv
 cp types.csv same.csv

@@ -50,3 +50,18 @@ sed -n '/^Type "sign"/,/^trial:/p' err | sed '1s/^Type "sign": //' > judged
 for log in current slow; do grep -e '^time,' -e ',sign,' $log.csv > sign_$log.csv; done
 expect_exit 1 "$PROGRAM" sign_current.csv sign_slow.csv --allow 50ms
 cmp err judged
+
+# A ramp waits, and its latest stage gets the figures of logs that were cut by hand.
+expect_exit 3 "$PROGRAM" current.csv ramp.csv
+expect_text err 'changed: before 2027-01-08T07:30:00Z,'
+expect_exit 0 "$PROGRAM" current.csv ramp.csv --since 2027-01-08T07:30:00Z
+expect_text out '>Judged since 2027-01-08T07:30:00Z.<'
+mv out stage.svg
+sed '/^current:/,$d' err > stage
+for log in current ramp; do grep -v 'T09:[012]' $log.csv > cut_$log.csv; done
+expect_exit 0 "$PROGRAM" cut_current.csv cut_ramp.csv
+sed '/^current:/,$d' err | cmp - stage
+
+# The time can have spaces wherever a log's can.
+expect_exit 0 "$PROGRAM" current.csv ramp.csv --since ' 2027-01-08 09:30:00+02:00 '
+cmp out stage.svg
