@@ -740,3 +740,46 @@ test "--since judges just as a run on logs that were cut by hand" (
       == judgment_of(rows_from(first, current), rows_from(first, trial), options)
   })
 }
+
+test "a steady, thin sliver is compared with all of the quiet minutes" with scenarios {
+  with_tool(() => {
+    current = run_of(30, 10, ms: 100) + run_of(100, 2, ms: 300, from: 30)
+    var trial = run_of(30, 1, ms: 100)
+    for minute in 34..130 by 5 { trial.add(run_of(1, 1, ms: 300, from: minute)) }
+    ran = run_on(current, trial, "-p 80")
+    expect_verdict(ran, 0, [all_within])
+    expect_totals(
+      ran,
+      "500 requests, 0 timeouts, 130 minutes compared",
+      "50 requests, 0 timeouts, 50 minutes compared",
+    )
+  })
+}
+
+// Rows as in `typed`, which all time out.
+fn timeouts(name: Str, minutes: Int, per_minute: Int, from: Int = 0) -> Text {
+  typed(name, minutes, per_minute, ms: 0, from).replace(",0\n", ",timeout\n")
+}
+
+test "a silence in which the trial was due 30 requests is chance, and any more is a pause"
+    with scenarios {
+  with_tool(() => {
+    // The trial has 120 requests. Of the current release's 48 in its span, 12 are in the first
+    // silence and 13 in the second.
+    var current = run_of(3, 1, ms: 100) + run_of(2, 6, ms: 100, from: 7), trial = ""
+    current.add(run_of(2, 6, ms: 900, from: 16) + timeouts("auth", 1, 1, from: 17))
+    for (from, minutes) in [(0, 7), (9, 7), (18, 6)] {
+      current.add(run_of(minutes, 1, ms: 100, from))
+      trial.add(run_of(minutes, 6, ms: 130, from))
+    }
+
+    outside = run_of(2, 1, ms: 900, from: -2) + run_of(1, 1, ms: 900, from: 24)
+    ran = run_on(current + outside, trial)
+    expect_verdict(ran, 1, [too_slow])
+    expect_totals(
+      ran,
+      "51 requests, 1 timeout, 22 minutes compared, 16 requests outside the trial's minutes",
+      "120 requests, 0 timeouts, 20 minutes compared",
+    )
+  })
+}
