@@ -157,7 +157,8 @@ test "each compared type gets what a run on just its rows does, and the model's 
   result = case.judged()
   expect result.overall == comparison.compare(log_of(case.current), log_of(case.trial), case.policy)
 
-  shares = model.shares_of(model.during(case.current, case.trial), case.trial, is_even: false)
+  shares =
+    model.shares_of(model.in_trial_minutes(case.current, case.trial), case.trial, is_even: false)
   expect result.types.size == shares.size
   for (kind, count) in shares {
     [judged] = result.types.filter(each => each.name == kind.name) else panic("not judged once")
@@ -171,7 +172,7 @@ test "each compared type gets what a run on just its rows does, and the model's 
 
 // The ticket's rules, one after another, from separate runs on each kind's rows.
 fn Case.deserved_verdict(self) -> Verdict {
-  kept = model.during(@current, @trial)
+  kept = model.in_trial_minutes(@current, @trial)
   shares = model.shares_of(kept, @trial, is_even: false)
   if 10 * model.during(@trial, @current).size < 9 * @trial.size
       or model.share_change(kept, @trial, shares) is not none

@@ -185,7 +185,7 @@ test "a point's times and band match the model's" (
     resampling: Resampling { seed, count: 19, confidence: 70 },
   }
 
-  kept = model.during(current, trial)
+  kept = model.in_trial_minutes(current, trial)
   shares = model.shares_of(kept, trial, is_even: mix is :even)
   for point in compare(log_of(current), log_of(trial), policy).required_points {
     reading = point.reading else continue
@@ -223,7 +223,7 @@ test "a clear result is a verdict just if it's covered and steady, in minutes wo
 
   current = rows_of(current_crowds, 1)
   trial = rows_of(trial_crowds, if is_slower { 9 } else { 0 })
-  kept = model.during(current, trial)
+  kept = model.in_trial_minutes(current, trial)
   shares = model.shares_of(kept, trial, is_even: false)
   worths = (model.worth_of(kept, shares), model.worth_of(trial, shares))
   is_enough = min(worths.0, worths.1) >= policy.min_minutes
@@ -273,7 +273,7 @@ test "a change of share prevents a verdict, and is reported just as the model fi
   var generator = random.new(seed)
   current = crowded_rows(edit generator, most, 1)
   trial = crowded_rows(edit generator, most, if is_slower { 9 } else { 0 })
-  kept = model.during(current, trial)
+  kept = model.in_trial_minutes(current, trial)
   change = model.share_change(kept, trial, model.shares_of(kept, trial, is_even: mix is :even))
 
   result = compare(log_of(current), log_of(trial), policy)
@@ -352,6 +352,42 @@ test "a steady share gets its verdict, however the traffic rises and falls" (
   }
 
   expect compare(current, trial, policy).verdict == deserved
+}
+
+type Spacing = Int where 1 <= it <= 8
+
+test "a steady sliver shows its true shift, however many quiet minutes it misses" (
+  spells: [(Spacing, Load); 12],
+  is_slower: Bool,
+) {
+  policy = Policy {
+    ..traffic.policy,
+    required: [20, 50, 80],
+    allowance: :relative(10),
+    min_beyond: 1,
+    min_minutes: 1,
+  }
+
+  trial_ms = if is_slower { 130 } else { 100 }
+
+  // In each spell, the current release has 24 requests, and the trial has one in the last minute.
+  var current = RequestLog(), trial = RequestLog(), last = 0
+  current.add_crowd(0, 24, 100)
+  trial.add_crowd(0, 1, trial_ms)
+  for (minutes, load) in spells {
+    last += minutes
+    for number in 0..24 { current.add_crowd(last - number % minutes, 1, load * 100) }
+    trial.add_crowd(last, 1, load * trial_ms)
+  }
+
+  result = compare(current, trial, policy)
+  expect result.verdict != if is_slower { Verdict.passed } else { Verdict.failed }
+  for point in result.required_points {
+    reading = point.reading else panic("there are enough requests")
+    expect 100 * reading.trial.rank() == trial_ms * reading.current.rank()
+  }
+
+  expect result.current.set_aside == 0 and result.share_change is none
 }
 
 // Every minute has a speed of its own, and requests of two kinds. A few of them time out.

@@ -31,6 +31,22 @@ pub fn during(rows: [Row], others: [Row]) -> List<Row> {
   rows.filter(row => others.any(other => other.minute == row.minute))
 }
 
+// The current release's rows in the trial's span, less any pauses.
+pub fn in_trial_minutes(current: [Row], trial: [Row]) -> List<Row> {
+  active = [0, 1, 2, 3].filter(minute => trial.any(row => row.minute == minute))
+  in_span = current.count(row => {
+    active.any(minute => minute <= row.minute) and active.any(minute => minute >= row.minute)
+  })
+
+  minutes = [0, 1, 2, 3].filter(minute => {
+    before = active.last_where(other => other <= minute) else return false
+    after = active.first_where(other => other >= minute) else return false
+    trial.size * current.count(row => before < row.minute < after) <= 30 * in_span
+  })
+
+  current.filter(row => minutes.has(row.minute))
+}
+
 fn count_of(rows: [Row], kind: Kind) -> Int { rows.count(row => row.kind == kind) }
 
 // The kinds that both releases have, with their shares.
