@@ -10,7 +10,7 @@
 4. A different mix of requests never looks like a change in speed, and never hides one.
 5. A resample takes a minute whole or leaves it out.
 6. The same requests, options and seed give the same picture, in whatever order the rows come.
-7. The current release's requests outside the trial's minutes change nothing but its totals, where every request and timeout is still counted.
+7. The current release's requests are set aside just outside the trial's minutes. Those change nothing but its totals, where every request and timeout is still counted, except by their counts in finding pauses.
 8. There's no pass or fail unless the current log covers the trial, and each release's minutes are worth the minimum.
 9. A trial that's slower than a percentage allows in more resamples than the band may leave out, at a required percentile, never passes.
 10. There's no pass or fail if the trial's share of traffic changed.
@@ -18,7 +18,7 @@
 12. A type's figures and verdict are exactly those of a run on just its rows, with its allowance.
 13. No request from before `--since` has any say in the verdict. It changes nothing but the totals, overall and for each type.
 
-With `--by-type`, rules 1, 2 and 9 hold within each comparison: the overall one, and each type's. So one type's band can fail the trial, and a minor type that's still waiting doesn't prevent a pass. Rules 8 and 10 hold within each too, and if they rule out an overall verdict, the trial waits whatever the types show.
+With `--by-type`, rules 1, 2, 7 and 9 hold within each comparison: the overall one, and each type's. So one type's band can fail the trial, and a minor type that's still waiting doesn't prevent a pass. Rules 8 and 10 hold within each too, and if they rule out an overall verdict, the trial waits whatever the types show.
 
 ## Other rules
 - "Equal proportions" means equal between the releases: both are weighted to the current release's mix in the trial's minutes. With `--mix even`, every type has the same share.
@@ -27,8 +27,8 @@ With `--by-type`, rules 1, 2 and 9 hold within each comparison: the overall one,
 - "Beyond" means slower, so a low percentile needs no requests below it. p1 is drawn from 11 requests, and can pass.
 - The band isn't widened for a short trial or for reruns. With the least data that the defaults accept, a trial that's right at the allowance passes more often than the confidence suggests, and more often still if it's rerun until it gets a verdict.
 - The defaults are an allowance of 10% at p50, p90, p95 and p99, a 95% band, 10 requests beyond a percentile, and minutes that are worth 10.
-- The trial's minutes are those in which its log has a request of any type. The current release's other requests are set aside before the types are matched, so a type that it has only in other minutes counts as one that it lacks. No trial request is set aside for its minute.
-- Minutes aren't weighted. One stray trial request brings in all the current release's requests in its minute.
+- Pauses are found in one go, from the requests of every type, compared or not. The current release's count for the span includes its requests in the pauses. Its requests outside the trial's minutes are set aside before the types are matched, so a type that it has only in other minutes counts as one that it lacks. No trial request is set aside for its minute.
+- Minutes aren't weighted. One stray trial request brings in all the current release's requests in its minute, and in the silence next to it unless that's a pause.
 - The gap that shows a change of share is taken over all the compared types together. The trial's requests in minutes that the current log misses count too, so a current log that stops early can also be reported as a change of share.
 - The 90% that the current log has to cover is of all the trial's requests, and a request of any type covers its minute. A trial with no requests counts as covered.
 - A release's minutes and their worth come from its compared requests: those that aren't set aside, of types that both releases have. They're counted without weights. In rounding the worth, a half goes up, and no requests are worth 0. "Minutes compared" is the plain count, and a reason only calls the requests bunched if that count is enough.
@@ -46,7 +46,7 @@ With `--by-type`, rules 1, 2 and 9 hold within each comparison: the overall one,
 - Times are rounded to a microsecond as they're read. From 10 ms up they're shown to a tenth, but the verdict uses the full value, so a band that's shown as equal to the allowance can be too slow.
 - A repeated row counts again, and a last line needs no line ending, so a log that's cut off inside a number is read as it stands. A quoted cell can span lines, so two stray quotes can hide the rows between them.
 - A row that can't be read stops the run, even if the fault is in a column that's ignored. So do repeating the column time, type or ms, naming one file as both releases, saving over an input, and asking for too few resamples for the confidence. A log with only a header means keep waiting.
-- A type that's judged alone has its own minutes, cover and share of traffic. So the current release's requests of that type are set aside in minutes in which the trial has only other types, though they count toward whether it's minor, and toward its place in the order.
+- A type that's judged alone has its own span, pauses, cover and share of traffic. So a request of the current release can be compared there and set aside overall, or the other way around. Those that are compared overall decide whether the type is minor, and its place in the order.
 - A type with exactly the `--minor` percentage isn't minor, and `--mix` makes no difference to which types are.
 - `--allow-for` never changes the overall comparison, so a type that's within its own allowance can still fail the trial there.
 - The type in `--allow-for` loses the spaces around it, as a log's does, and then has to match exactly. Naming it twice is an error even with the same allowance. Types are put in order of name by their bytes, so capitals come first.

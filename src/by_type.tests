@@ -218,3 +218,19 @@ test "the made-up cases have each way in which the types can change a verdict" {
   expect changes.has((:passed, :failed, false)) and changes.has((:keep_waiting, :failed, false))
   expect changes.has((:passed, :keep_waiting, false)) and changes.has((:passed, :passed, true))
 }
+
+test "a type that's judged alone has its own span and pauses" {
+  // The trial pauses in minutes 4 and 5, but was due too few revokes there to show it.
+  var trial = RequestLog()
+  for minute in [0, 1, 2, 3, 6, 7, 8, 9] {
+    request = logs.Request { minute, response: :completed(1) }
+    for _ in 0..30 { trial.add("sign", request) }
+    if minute > 0 { trial.add("revoke", request) }
+  }
+
+  current = dealt([Batch { count: 300, ms: 1 }, Batch { name: "revoke", count: 10, ms: 1 }])
+  result = judge(current, trial, median_policy, usual)
+  expect result.overall.current.set_aside == 62
+  expect result.types.map(each => (each.name[..], each.alone.current.set_aside))
+    == [("sign", 60), ("revoke", 1)]
+}

@@ -121,7 +121,7 @@ test "the order of the rows makes no difference" (current: List<Row>, trial: Lis
     == compare(log_of(current), log_of(trial), policy)
 }
 
-test "the current release's requests outside the trial's minutes change only its totals" (
+test "the current release's requests outside the trial's span change only its totals" (
   current: List<Row>,
   trial: List<Row>,
   others: List<Row>,
@@ -138,8 +138,8 @@ test "the current release's requests outside the trial's minutes change only its
     resampling: Resampling { seed, count: 9, confidence: 60 },
   }
 
-  // The minute that the trial lacks can come before, among or after its own.
-  gap: Minute = each(0, 1, 3)
+  // The minute that the trial lacks can come before or after its own.
+  gap: Minute = each(0, 3)
   inside = current.filter(row => row.minute != gap)
   all = others.map(row => Row { ..row, minute: gap }) + inside
   trial_log = log_of(trial.filter(row => row.minute != gap))
@@ -252,6 +252,33 @@ fn crowded_rows(edit generator: random.Rng, most: Int, micros: Time) -> List<Row
 
   generator.shuffle(edit rows)
   rows
+}
+
+test "just the requests outside the trial's minutes are set aside, and only their counts matter" (
+  seed: Int,
+  mix: Mix,
+  other: Row,
+) {
+  policy = Policy {
+    ..traffic.median_policy,
+    mix,
+    min_minutes: 1,
+    resampling: Resampling { seed, count: 9, confidence: 60 },
+  }
+
+  // At these sizes, a silent minute is seldom, sometimes and usually a pause.
+  most = each(10, 40, 100)
+  var generator = random.new(seed)
+  current = crowded_rows(edit generator, most, 1)
+  trial = crowded_rows(edit generator, most, 2).filter(row => row.minute != 1)
+  kept = model.in_trial_minutes(current, trial)
+  result = compare(log_of(current), log_of(trial), policy)
+  expect result.current.set_aside == current.size - kept.size
+
+  swapped =
+    current.map(row => if kept.has(row) { row } else { Row { ..other, minute: row.minute } })
+  totals = Release { ..result.current, timeouts: swapped.count(row => row.micros is none) }
+  expect compare(log_of(swapped), log_of(trial), policy) == Comparison { ..result, current: totals }
 }
 
 test "a change of share prevents a verdict, and is reported just as the model finds it" (

@@ -2,6 +2,8 @@
 import csv
 import time { Timestamp }
 import ./response { Response, says_timeout }
+import ./traffic_share { Counts }
+import ./trial_minutes
 
 // `minute` counts from the start of 1970, in UTC.
 pub data Request { minute: Int, response: Response }
@@ -55,22 +57,36 @@ pub spec fn RequestLog.requests_during(self, other: RequestLog) -> Int {
   @by_type.values().sum(requests => requests.count(request => other.has_minute(request.minute)))
 }
 
-fn RequestLog.minutes(self) -> Set<Int> {
+// How many requests there are in each minute that has any.
+fn RequestLog.minutes(self) -> Counts {
   claim every minute: Int { result.has(minute) == @has_minute(minute) }
+  claim every minute: Int {
+    (result.get(minute) else 0)
+      == @by_type.values().sum(requests => requests.count(request => request.minute == minute))
+  }
 
-  var minutes = Set<Int>()
+  claim result.values().sum() == @requests()
+
+  var minutes = Map<Int, Int>()
   for _, requests in @by_type { add_minutes(edit minutes, requests) }
 
   minutes
 }
 
-fn add_minutes(edit minutes: Set<Int>, requests: [Request]) {
+fn add_minutes(edit minutes: Counts, requests: [Request]) {
   claim every minute: Int {
     minutes.has(minute)
       == ((old minutes).has(minute) or requests.any(request => request.minute == minute))
   }
 
-  for request in requests { _ = minutes.add(request.minute) }
+  claim every minute: Int {
+    (minutes.get(minute) else 0)
+      == ((old minutes).get(minute) else 0) + requests.count(request => request.minute == minute)
+  }
+
+  claim minutes.values().sum() == (old minutes).values().sum() + requests.size
+
+  for request in requests { minutes.get_or_insert(request.minute, 0) += 1 }
 }
 
 pub fn RequestLog.request_count_during(self, other: RequestLog) -> Int {
@@ -80,19 +96,24 @@ pub fn RequestLog.request_count_during(self, other: RequestLog) -> Int {
   @by_type.map((_, requests) => requests.count(request => minutes.has(request.minute))).sum()
 }
 
-// Keeps just the requests in minutes in which `other` has one, of any type.
-pub fn RequestLog.during(take self, other: RequestLog) -> RequestLog {
+// Whether this is one of the trial's minutes, going by the requests of every type.
+pub spec fn is_trial_minute(minute: Int, current: RequestLog, trial: RequestLog) -> Bool {
+  trial_minutes.is_trial_minute(minute, current.minutes(), trial.minutes())
+}
+
+// Keeps just the current release's requests in the trial's minutes.
+pub fn RequestLog.in_minutes_of(take self, trial: RequestLog) -> RequestLog {
   claim every name: Text {
-    result.of_type(name)
-      == (old self).of_type(name).filter(request => other.has_minute(request.minute))
+    result.of_type(name) == (old self).of_type(name)
+      .filter(request => is_trial_minute(request.minute, old self, trial))
   }
 
   claim every name: Text {
     result.by_type.has(name)
-      == (old self).of_type(name).any(request => other.has_minute(request.minute))
+      == (old self).of_type(name).any(request => is_trial_minute(request.minute, old self, trial))
   }
 
-  minutes = other.minutes()
+  minutes = trial_minutes.find(@minutes(), trial.minutes())
   var by_type = take @by_type
   for _, edit requests in by_type { requests.retain(request => minutes.has(request.minute)) }
   prove every name: Text {

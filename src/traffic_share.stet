@@ -2,7 +2,7 @@
 // different times, and a busy or a quiet hour would pass for a difference between them.
 part proofs/traffic_share
 
-// A release's count of compared requests in each of its minutes.
+// A release's count of requests in each of its minutes.
 pub type Counts = Map<Int, Int>
 
 // How many of its compared requests a release has had so far.
