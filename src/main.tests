@@ -783,3 +783,36 @@ test "a silence in which the trial was due 30 requests is chance, and any more i
     )
   })
 }
+
+fn type_changed(name: Str, clock: Str, trial: Int, current: Int) -> Text {
+  share_changed(clock, trial, current).replace("traffic", "\"{name}\"")
+}
+
+test "a type whose share falls as it slows keeps the trial waiting" with scenarios {
+  with_tool(() => {
+    current = run_of(20, 4, ms: 100)
+      + typed("sign", 10, 6, ms: 300)
+      + typed("sign", 10, 6, ms: 600, from: 10)
+    early = run_of(10, 1, ms: 100) + typed("sign", 10, 19, ms: 450)
+    late = run_of(10, 19, ms: 100, from: 10) + typed("sign", 10, 1, ms: 900, from: 10)
+    expect_verdict(run_on(current, early + late, "-p 90"), 3, [
+      `The trial's share of "sign" changed: before 2027-01-08T09:10:00Z, `
+        + "it had 95% of its requests, and the current release 50%.",
+    ])
+  })
+}
+
+test "a change of mix can't fail the trial, and just its commonest type is named" with scenarios {
+  with_tool(() => {
+    current = typed("status", 40, 8, ms: 100)
+      + typed("sign", 20, 2, ms: 300)
+      + typed("sign", 20, 2, ms: 600, from: 20)
+    early = typed("sign", 20, 1, ms: 300) + typed("status", 20, 7, ms: 100)
+    late = typed("sign", 20, 7, ms: 600, from: 20) + typed("status", 20, 1, ms: 100, from: 20)
+    expect_verdict(run_on(current, early + late, "-p 85 --by-type"), 3, [
+      "The whole band is above the allowance at p85.",
+      type_changed("status", "09:20", 88, 50),
+      `Still waiting for "status", "sign".`,
+    ])
+  })
+}
