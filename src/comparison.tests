@@ -304,11 +304,12 @@ test "a change of share prevents a verdict, and is reported just as the model fi
   change = model.share_change(kept, trial, model.shares_of(kept, trial, is_even: mix is :even))
 
   result = compare(log_of(current), log_of(trial), policy)
-  reasons = wording.reasons(result, policy).filter(reason => reason.contains("share of traffic"))
-  if change is some((minute, current_percent, trial_percent)) {
+  reasons = wording.reasons(result, policy).filter(reason => reason.contains("share of"))
+  if change is some((kind, (minute, current_percent, trial_percent))) {
+    subject: Text = if kind is some(named) { "\"{named.name}\"" } else { "traffic" }
     expect result.verdict == :keep_waiting
     expect reasons == [
-      "The trial's share of traffic changed: before 1970-01-01T00:0{minute + 1}:00Z, it had "
+      "The trial's share of {subject} changed: before 1970-01-01T00:0{minute + 1}:00Z, it had "
         + "{trial_percent}% of its requests, and the current release {current_percent}%.",
     ]
   } else {
@@ -323,9 +324,9 @@ type Load = Int where 1 <= it <= 4
 // A stage of a rollout, in which the current release takes 100 ms for each unit of `load`.
 data Stage { minutes: StageMinutes, load: Load }
 
-fn RequestLog.add_crowd(edit self, minute: Int, count: Int, ms: Int) {
+fn RequestLog.add_crowd(edit self, minute: Int, count: Int, ms: Int, name: Str = "sign") {
   for _ in 0..count {
-    @add("sign", logs.Request { minute, response: :completed(ms * 1000) })
+    @add(name, logs.Request { minute, response: :completed(ms * 1000) })
   }
 }
 
@@ -356,6 +357,34 @@ test "a rollout that's ramped up or down waits, and each stage gets the verdict 
     cut.add_stage(30 * at, stage, rates[at], trial_ms)
     expect compare(current, cut, policy).verdict == deserved
   }
+}
+
+// Quick status checks make each minute up to 55 requests.
+fn RequestLog.add_mixed_stage(edit self, start: Int, stage: Stage, signs: Int, base_ms: Int) {
+  @add_stage(start, stage, signs, base_ms)
+  for minute in start..start + stage.minutes { @add_crowd(minute, 55 - signs, 10, "status") }
+}
+
+test "a mix that changes under a steady total waits, and each stage gets the verdict it deserves" (
+  stages: [Stage; 2],
+  ramp: Ramp,
+  mix: Mix,
+  is_ramped_up: Bool,
+  is_slower: Bool,
+) {
+  policy = Policy { ..traffic.policy, required: [75], allowance: :relative(10), mix }
+  signs = if is_ramped_up { [5, 5 * ramp] } else { [5 * ramp, 5] }
+  (trial_ms, deserved) = if is_slower { (130, Verdict.failed) } else { (100, Verdict.passed) }
+  var current = RequestLog(), trial = RequestLog()
+  for at, stage in stages {
+    var cut = RequestLog()
+    current.add_mixed_stage(30 * at, stage, 30, 100)
+    trial.add_mixed_stage(30 * at, stage, signs[at], trial_ms)
+    cut.add_mixed_stage(30 * at, stage, signs[at], trial_ms)
+    expect compare(current, cut, policy).verdict == deserved
+  }
+
+  expect compare(current, trial, policy).verdict == :keep_waiting
 }
 
 test "a steady share gets its verdict, however the traffic rises and falls" (

@@ -74,9 +74,23 @@ pub fn worth_of(rows: [Row], shares: [(Kind, Int)]) -> Int {
     else panic("the list isn't empty")
 }
 
-// If the trial's share of traffic changed, this is the minute with the gap, and the percentages
-// that the current release and the trial had had by its end.
-pub fn share_change(current: [Row], trial: [Row], shares: [(Kind, Int)]) -> (Int, Int, Int)? {
+// The minute with the gap, and the percentages that the current release and the trial had had by
+// its end.
+pub type Gap = (Int, Int, Int)
+
+// If the trial's share changed, this has the kind to name, or none for a change overall.
+pub fn share_change(current: [Row], trial: [Row], shares: [(Kind, Int)]) -> (Kind?, Gap)? {
+  if wide_gap(current, trial, shares) is some(gap) { return (none, gap) }
+  by_name = shares.sorted_by(share => share.0.name)
+  for (kind, share) in by_name.sorted_by(each => -count_of(current, each.0)) {
+    if 100 * share / shares.sum(each => each.1) == 0 { continue }
+    if wide_gap(current, trial, [(kind, share)]) is some(gap) { return (kind, gap) }
+  }
+
+  none
+}
+
+fn wide_gap(current: [Row], trial: [Row], shares: [(Kind, Int)]) -> Gap? {
   (before, after) = (compared_rows(current, shares), compared_rows(trial, shares))
   if shares.is_empty() { return none }
   whole = before.size * after.size
