@@ -13,7 +13,7 @@
 7. The current release's requests are set aside just outside the trial's minutes. Those change nothing but its totals, where every request and timeout is still counted, except by their counts in finding pauses.
 8. There's no pass or fail unless the current log covers the trial, and each release's minutes are worth the minimum.
 9. A trial that's slower than a percentage allows in more resamples than the band may leave out, at a required percentile, never passes.
-10. There's no pass or fail if the trial's share of traffic changed.
+10. There's no pass or fail if the trial's share changed, overall or for a type that's at least 1% of the mix.
 11. With `--by-type`, a trial never passes if any type fails alone, or if it wouldn't pass without the option.
 12. A type's figures and verdict are exactly those of a run on just its rows, with its allowance.
 13. No request from before `--since` has any say in the verdict. It changes nothing but the totals, overall and for each type.
@@ -29,7 +29,7 @@ With `--by-type`, rules 1, 2, 7 and 9 hold within each comparison: the overall o
 - The defaults are an allowance of 10% at p50, p90, p95 and p99, a 95% band, 10 requests beyond a percentile, and minutes that are worth 10.
 - Pauses are found in one go, from the requests of every type, compared or not. The current release's count for the span includes its requests in the pauses. Its requests outside the trial's minutes are set aside before the types are matched, so a type that it has only in other minutes counts as one that it lacks. No trial request is set aside for its minute.
 - Minutes aren't weighted. One stray trial request brings in all the current release's requests in its minute, and in the silence next to it unless that's a pause.
-- The gap that shows a change of share is taken over all the compared types together. The trial's requests in minutes that the current log misses count too, so a current log that stops early can also be reported as a change of share.
+- The gap that shows a change of share is taken over all the compared types together, and then over each alone. Either way, the trial's requests in minutes that the current log misses count too, so a current log that stops early can also be reported as a change of share.
 - The 90% that the current log has to cover is of all the trial's requests, and a request of any type covers its minute. A trial with no requests counts as covered.
 - A release's minutes and their worth come from its compared requests: those that aren't set aside, of types that both releases have. They're counted without weights. In rounding the worth, a half goes up, and no requests are worth 0. "Minutes compared" is the plain count, and a reason only calls the requests bunched if that count is enough.
 - A percentile is the fastest response with at least that much of the weight at or below it. It's found with exact fractions, and is never interpolated.

@@ -234,3 +234,15 @@ test "a type that's judged alone has its own span and pauses" {
   expect result.types.map(each => (each.name[..], each.alone.current.set_aside))
     == [("sign", 60), ("revoke", 1)]
 }
+
+test "one type's change of share keeps the trial waiting, though it's minor and another fails" {
+  var current = with_status(40), trial = with_status(80)
+  for _ in 0..5 {
+    current.add("revoke", logs.Request { minute: 0, response: :completed(1) })
+    trial.add("revoke", logs.Request { minute: 9, response: :completed(1) })
+  }
+
+  result = judge(current, trial, median_policy, usual)
+  expect result.types.map(each => each.standing()) == [:failed, :passed, :too_rare]
+  expect result.verdict == :keep_waiting
+}

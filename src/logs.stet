@@ -17,7 +17,7 @@ pub fn RequestLog.new() -> RequestLog {
   RequestLog { by_type: Map() }
 }
 
-pub spec fn RequestLog.of_type(self, name: Str) -> [Request] { @by_type.get(name) else [] }
+pub fn RequestLog.of_type(self, name: Str) -> [Request] { @by_type.get(name) else [] }
 
 pub spec fn RequestLog.count_up_to(self, name: Str, rank: Int) -> Int {
   @of_type(name).count(request => request.response.rank() <= rank)

@@ -38,7 +38,8 @@ pub fn match_mix(current: RequestLog, trial: RequestLog, mix: Mix) -> Matched {
     trial_minute_count: trial_minutes.size,
     current_worth: worth_of(current_minutes.values()),
     trial_worth: worth_of(trial_minutes.values()),
-    share_change: traffic_share.find_change(current_minutes, trial_minutes),
+    share_change: traffic_share.find_change(current_minutes, trial_minutes)
+      else find_type_change(current, trial, types),
     only_in_current: types_missing_from(trial, current),
     only_in_trial: types_missing_from(current, trial),
   }
@@ -64,6 +65,24 @@ pub fn shared_types(current: RequestLog, trial: RequestLog, mix: Mix) -> List<Sh
       },
     }
   })
+}
+
+// A type's share can change while the total stays steady, and then its requests were sent at
+// different times in the two releases, however they're weighted.
+fn find_type_change(current: RequestLog, trial: RequestLog, types: [SharedType]) -> ShareChange? {
+  all_shares = types.sum(each => Int(each.share))
+  changed = types.filter(each => {
+    100 * each.share >= all_shares and change_in(each, current, trial) is not none
+  })
+
+  named = try changed.min_by(each => (-current.of_type(each.name).size, each.name[..]))
+  change_in(named, current, trial)
+}
+
+fn change_in(request_type: SharedType, current: RequestLog, trial: RequestLog) -> ShareChange? {
+  alone = [request_type]
+  change = try traffic_share.find_change(minutes_of(current, alone), minutes_of(trial, alone))
+  ShareChange { ..change, type_name: request_type.name }
 }
 
 fn types_missing_from(log: RequestLog, other: RequestLog) -> List<Text> {

@@ -9,11 +9,18 @@ pub type Counts = Map<Int, Int>
 pub data Part { so_far: Int, total: Size }
 
 // The releases' parts at the end of the minute in which they're furthest apart.
-pub data ShareChange { minute: Int, current: Part, trial: Part }
+pub data ShareChange {
+  minute: Int,
+  current: Part,
+  trial: Part,
+  type_name: Text? = none,  // if the parts are of just one type's requests
+}
 
 pub fn find_change(current: Counts, trial: Counts) -> ShareChange? {
   claim (result is not none) == has_changed(current, trial)
-  claim if result is some(change) { is_first_widest(change, current, trial) }
+  claim if result is some(change) {
+    is_first_widest(change, current, trial) and change.type_name is none
+  }
 
   minutes = minutes_of_either(current, trial)
   proof gap_starts_at_zero(current, trial, minutes)

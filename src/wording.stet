@@ -180,7 +180,8 @@ fn types_with(result: Breakdown, standing: Standing) -> List<Text> {
 
 fn share_change_text(change: ShareChange) -> Text {
   end = time.Timestamp.of(Moment.from_seconds(60 * (change.minute + 1)))
-  "The trial's share of traffic changed: before {end}, it had {whole_percent(change.trial)}% "
+  subject = change.type_name.map(name => quoted(name)) else "traffic"
+  "The trial's share of {subject} changed: before {end}, it had {whole_percent(change.trial)}% "
     + "of its requests, and the current release {whole_percent(change.current)}%."
 }
 
