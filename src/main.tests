@@ -491,6 +491,7 @@ test "minor types still fail, and go by the current release's requests" with sce
       run_of(10, 6, ms: 200) + typed("sign", 10, 2, ms: 400) + typed("status", 10, 3, ms: 40)
     trial = with_status(80) + typed("sign", 10, 3, ms: 400).replace(",400", ",timeout")
     expect_verdict(run_on(current, trial, "{each_type} --minor 30"), 1, [
+      signs_time_out,
       `Too slow when judged alone: "status", "sign".`,
     ])
   })
@@ -814,5 +815,35 @@ test "a change of mix can't fail the trial, and just its commonest type is named
       type_changed("status", "09:20", 88, 50),
       `Still waiting for "status", "sign".`,
     ])
+  })
+}
+
+const signs_time_out = `Most of the trial's requests time out for "sign".`
+
+test "a rare type that mostly times out prevents a pass, even if it's minor" with scenarios {
+  with_tool(() => {
+    current = run_of(10, 20, ms: 100) + typed("sign", 1, 1, ms: 300, from: 4)
+    trial = run_of(10, 4, ms: 100) + timeouts("sign", 10, 1) + typed("sign", 9, 1, ms: 300)
+    expect_verdict(run_on(current, trial), 3, [signs_time_out])
+    expect_verdict(run_on(current, trial, each_type), 3, [
+      signs_time_out,
+      `Too rare to wait for: "sign".`,
+    ])
+  })
+}
+
+test "just half, only nine, or the same trouble in the current release is no bar to a pass"
+    with scenarios {
+  with_tool(() => {
+    current = run_of(10, 20, ms: 100)
+      + typed("sign", 1, 1, ms: 300, from: 4)
+      + typed("revoke", 1, 1, ms: 300, from: 4)
+      + timeouts("poll", 1, 1, from: 4)
+    trial = run_of(10, 4, ms: 100)
+      + timeouts("sign", 10, 1)
+      + typed("sign", 10, 1, ms: 300)
+      + timeouts("revoke", 9, 1)
+      + timeouts("poll", 10, 1)
+    expect_verdict(run_on(current, trial), 0, [all_within])
   })
 }
