@@ -317,6 +317,53 @@ test "a change of share prevents a verdict, and is reported just as the model fi
   }
 }
 
+// Each kind has up to 14 timeouts, and up to 14 requests that take `micros`.
+fn rows_with_timeouts(edit generator: random.Rng, micros: Time) -> List<Row> {
+  var rows = List<Row>()
+  for kind in Kind.all {
+    rows.grow_by(generator.below(15), Row { minute: 0, kind, micros: none })
+    rows.grow_by(generator.below(15), Row { minute: 0, kind, micros })
+  }
+
+  rows
+}
+
+test "types that mostly time out prevent a pass and nothing else, and are the last reason" (
+  seed: Int,
+  set_aside: List<Row>,
+  mix: Mix,
+  is_slower: Bool,
+) {
+  policy = Policy {
+    required: [5],
+    allowance: :fixed(0),
+    mix,
+    min_beyond: 1,
+    min_minutes: 1,
+    resampling: Resampling { seed, count: 9, confidence: 50 },
+  }
+
+  var generator = random.new(seed)
+  current = rows_with_timeouts(edit generator, 1) + set_aside.map(row => Row { ..row, minute: 1 })
+  trial = rows_with_timeouts(edit generator, if is_slower { 9 } else { 0 })
+  kinds = Kind.all.filter(kind => model.times_out(kind, current, trial))
+
+  result = compare(log_of(current), log_of(trial), policy)
+  finding = result.required_points[0].finding()
+  has_same_types = (result.current.unmatched_types + result.trial.unmatched_types).is_empty()
+  expect (result.verdict is :passed)
+    == (kinds.is_empty() and has_same_types and finding is :within_allowance)
+  expect (result.verdict is :failed) == (finding is :too_slow)
+
+  last = wording.reasons(result, policy).last() else panic("there's always a reason")
+  names = kinds.map(kind => "\"{kind.name}\"").sorted().join(", ")
+  if kinds.is_empty() {
+    expect not last.contains("time out")
+  } else {
+    expect last == "Most of the trial's requests time out for {names}."
+  }
+}
+
 type StageMinutes = Int where 10 <= it <= 30
 type Ramp = Int where 3 <= it <= 10
 type Load = Int where 1 <= it <= 4

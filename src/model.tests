@@ -115,6 +115,23 @@ fn percent_of(part: Int, whole: Int) -> Int {
   List.filled_by(100, percent => 2 * percent + 1).count(halves => halves * whole <= 200 * part)
 }
 
+fn timeouts_of(rows: [Row], kind: Kind) -> Int {
+  rows.count(row => row.kind == kind and row.micros is none)
+}
+
+fn has_more_timeouts_than_times(rows: [Row], kind: Kind) -> Bool {
+  timeouts_of(rows, kind) > rows.count(row => row.kind == kind and row.micros is not none)
+}
+
+// Whether this kind's timeouts prevent a pass.
+pub fn times_out(kind: Kind, current: [Row], trial: [Row]) -> Bool {
+  kept = in_trial_minutes(current, trial)
+  count_of(kept, kind) > 0
+    and timeouts_of(trial, kind) > 9
+    and has_more_timeouts_than_times(trial, kind)
+    and not has_more_timeouts_than_times(kept, kind)
+}
+
 // Writes out all of a minute's rows for each time that it's drawn.
 pub fn resampled(rows: [Row], drawn_minutes: [Int]) -> List<Row> {
   drawn_minutes.flat_map(minute => rows.filter(row => row.minute == minute))
