@@ -1,7 +1,7 @@
 # Notes
 
 ## Open questions
-- Should the totals leave out the requests from before `--since`? The ticket doesn't list the totals among what matches logs cut by hand, and rules 3 and 7 say that every request and timeout is counted. So they're still of the whole logs, and each line says how many requests were before the cutoff.
+- With `--by-type`, should a minor type's timeouts prevent a pass if they stand out only where it's judged alone? That happens if most of the current release's requests of it time out in the trial's minutes, but not in the type's own. Rule 14 says "always", so they do. If the overall comparison passed, the reasons then begin with `Most of the trial's requests time out for`.
 
 ## Rules that must always hold
 1. A trial never passes unless the whole band is within the allowance at every required percentile, and never fails unless the whole band is above it at one of them.
@@ -17,8 +17,9 @@
 11. With `--by-type`, a trial never passes if any type fails alone, or if it wouldn't pass without the option.
 12. A type's figures and verdict are exactly those of a run on just its rows, with its allowance.
 13. No request from before `--since` has any say in the verdict. It changes nothing but the totals, overall and for each type.
+14. A compared type always prevents a pass if at least ten, and more than half, of the trial's requests of it time out, unless more than half of the current release's compared ones do too.
 
-With `--by-type`, rules 1, 2, 7 and 9 hold within each comparison: the overall one, and each type's. So one type's band can fail the trial, and a minor type that's still waiting doesn't prevent a pass. Rules 8 and 10 hold within each too, and if they rule out an overall verdict, the trial waits whatever the types show.
+With `--by-type`, rules 1, 2, 7 and 9 hold within each comparison: the overall one, and each type's. So one type's band can fail the trial, and a minor type that's still waiting prevents a pass only by rule 14. Rules 8 and 10 hold within each too, and if they rule out an overall verdict, the trial waits whatever the types show.
 
 ## Other rules
 - "Equal proportions" means equal between the releases: both are weighted to the current release's mix in the trial's minutes. With `--mix even`, every type has the same share.

@@ -32,6 +32,9 @@ pub fn JudgedType.standing(self) -> Standing {
   }
 }
 
+// Alone, a type has its own minutes, so its timeouts can show there though they don't overall.
+pub fn JudgedType.is_timing_out(self) -> Bool { not @alone.timing_out.is_empty() }
+
 pub data Breakdown {
   overall: Comparison,
   types: List<JudgedType>,
@@ -60,6 +63,7 @@ pub fn judge(
   claim (result.verdict is :passed)
     == (result.overall.verdict is :passed
       and result.missing.is_empty()
+      and result.types.all(each => each.alone.timing_out.is_empty())
       and result.types.all(each => {
         each.alone.verdict is :passed or (each.is_minor and each.alone.verdict is :keep_waiting)
       }))
@@ -161,6 +165,7 @@ spec fn policy_for(name: Str, policy: Policy, type_policy: TypePolicy) -> Policy
 fn decide(overall: Comparison, types: [JudgedType], missing: [Text]) -> Verdict {
   if not overall.has_enough_minutes { return :keep_waiting }
   if overall.verdict is :failed or types.any(each => each.standing() is :failed) { return :failed }
-  is_waiting = types.any(each => each.standing() is :awaited) or not missing.is_empty()
+  is_waiting =
+    types.any(each => each.standing() is :awaited or each.is_timing_out()) or not missing.is_empty()
   if is_waiting { :keep_waiting } else { overall.verdict }
 }

@@ -190,6 +190,11 @@ fn Case.deserved_verdict(self) -> Verdict {
   major = shares.filter(((kind, count)) => 100_000 * count >= limit or named.has(kind.name))
   is_pass = overall is :passed
     and major.all(share => @run_on_only(share.0).verdict is :passed)
+    and Kind.all.all(kind => {
+      (current, trial) =
+        (@current.filter(row => row.kind == kind), @trial.filter(row => row.kind == kind))
+      not model.times_out(kind, current, trial)
+    })
     and named.all(name => shares.any(share => share.0.name == name))
   if is_pass { :passed } else { :keep_waiting }
 }

@@ -2,7 +2,7 @@
 import time { Timestamp }
 import ./allowance { Allowance }
 import ./bands { Resampling, Spread }
-import ./logs { RequestLog }
+import ./logs { Request, RequestLog }
 import ./matching { Matched, Mix, is_worth }
 import ./percentiles { Percentile }
 import ./response { Response }
@@ -41,6 +41,7 @@ pub data Comparison {
   uncovered: Int,  // the trial's requests in minutes in which the current log has none
   share_change: ShareChange?,
   has_enough_minutes: Bool,  // false if cover, share of traffic or worth rules out a verdict
+  timing_out: List<Text>,    // the compared types whose timeouts prevent a pass
   points: List<Point>,
   required_points: List<Point>,
   verdict: Verdict,
@@ -129,6 +130,15 @@ pub fn compare(take current_log: RequestLog, trial_log: RequestLog, policy: Poli
         == (trial_log.by_type.has(name) and not kept.by_type.has(name))
   }
 
+  // So is a type that mostly times out, unless it does in the current release too.
+  claim every name: Text {
+    result.timing_out.has(name) == is_timing_out(name, kept, trial_log)
+  }
+
+  claim every name: Text {
+    if is_timing_out(name, kept, trial_log) { result.verdict is not :passed }
+  }
+
   // The table has the required points of the plot, and they settle the verdict whenever they can.
   spec has_enough_minutes =
     has_cover and is_steady and min(result.current.worth, result.trial.worth) >= policy.min_minutes
@@ -138,6 +148,7 @@ pub fn compare(take current_log: RequestLog, trial_log: RequestLog, policy: Poli
   claim (result.verdict is :passed)
     == (has_enough_minutes
       and have_same_types(kept, trial_log)
+      and result.timing_out.is_empty()
       and result.required_points.all(point => is_wholly_within(point)))
   claim (result.verdict is :failed)
     == (has_enough_minutes and result.required_points.any(point => is_wholly_above(point)))
@@ -165,6 +176,8 @@ pub fn compare(take current_log: RequestLog, trial_log: RequestLog, policy: Poli
   }
 
   has_same_types = current.unmatched_types.is_empty() and trial.unmatched_types.is_empty()
+  timing_out = types_timing_out(kept_log, trial_log)
+  types_allow_pass = has_same_types and timing_out.is_empty()
   points = measure(matched, policy)
   prove every point in points {
     is_count_beyond(point.current_beyond, kept, types, point.percentile)
@@ -178,13 +191,14 @@ pub fn compare(take current_log: RequestLog, trial_log: RequestLog, policy: Poli
   is_enough = is_covered(trial.requests, uncovered)
     and matched.share_change is none
     and min(current.worth, trial.worth) >= policy.min_minutes
-  decision = verdict.decide(required_points, has_enough_minutes: is_enough, has_same_types)
+  decision = verdict.decide(required_points, has_enough_minutes: is_enough, types_allow_pass)
   Comparison {
     current,
     trial,
     uncovered,
     share_change: matched.share_change,
     has_enough_minutes: is_enough,
+    timing_out,
     points,
     required_points,
     verdict: decision,
@@ -193,6 +207,36 @@ pub fn compare(take current_log: RequestLog, trial_log: RequestLog, policy: Poli
 
 // The current log may miss the minutes of up to a tenth of the trial's requests.
 pub fn is_covered(trial_requests: Int, uncovered: Int) -> Bool { uncovered <= trial_requests / 10 }
+
+// A type that's rare in the mix can break altogether without moving any required percentile.
+fn types_timing_out(current: RequestLog, trial: RequestLog) -> List<Text> {
+  claim every name: Text { result.has(name) == is_timing_out(name, current, trial) }
+
+  names = current.by_type.keys().filter(name => {
+    (before, after) = (current.of_type(name), trial.of_type(name))
+    timeouts = timeouts_in(after)
+    timeouts >= 10 and timeouts > after.size / 2 and timeouts_in(before) <= before.size / 2
+  })
+
+  names.sorted()
+}
+
+fn timeouts_in(requests: [Request]) -> Int {
+  requests.count(request => request.response is :timeout)
+}
+
+pub spec fn is_timing_out(name: Str, current: RequestLog, trial: RequestLog) -> Bool {
+  opaque
+
+  current.by_type.has(name)
+    and trial.of_type(name).count(request => request.response is :timeout) >= 10
+    and mostly_time_out(trial.of_type(name))
+    and not mostly_time_out(current.of_type(name))
+}
+
+spec fn mostly_time_out(requests: [Request]) -> Bool {
+  2 * requests.count(request => request.response is :timeout) > requests.size
+}
 
 spec fn have_same_types(current: RequestLog, trial: RequestLog) -> Bool {
   (every name, _ in current.by_type { trial.by_type.has(name) })

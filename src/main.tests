@@ -847,3 +847,18 @@ test "just half, only nine, or the same trouble in the current release is no bar
     expect_verdict(run_on(current, trial), 0, [all_within])
   })
 }
+
+test "a minor type prevents a pass if its timeouts stand out only in its own minutes"
+    with scenarios {
+  with_tool(() => {
+    // The current release's signs timed out only before the trial had any.
+    current =
+      run_of(10, 40, ms: 100) + timeouts("sign", 2, 1) + typed("sign", 1, 1, ms: 300, from: 6)
+    trial = run_of(10, 20, ms: 100) + timeouts("sign", 5, 2, from: 5)
+    expect_verdict(run_on(current, trial), 0, [all_within])
+    expect_verdict(run_on(current, trial, each_type), 3, [
+      signs_time_out,
+      `Too rare to wait for: "sign".`,
+    ])
+  })
+}

@@ -42,17 +42,18 @@ pub fn Point.finding(self) -> Finding {
 }
 
 // Minutes are enough if the current log covers the trial's, the trial's share of traffic is steady
-// over them, and each release's are worth the minimum.
-pub fn decide(required: [Point], has_enough_minutes: Bool, has_same_types: Bool) -> Verdict {
+// over them, and each release's are worth the minimum. The types allow a pass if both releases have
+// the same ones, and none is timing out.
+pub fn decide(required: [Point], has_enough_minutes: Bool, types_allow_pass: Bool) -> Verdict {
   claim (result is :passed)
-    == (has_enough_minutes and has_same_types and required.all(point => is_wholly_within(point)))
+    == (has_enough_minutes and types_allow_pass and required.all(point => is_wholly_within(point)))
   claim (result is :failed)
     == (has_enough_minutes and required.any(point => is_wholly_above(point)))
 
   if not has_enough_minutes { return :keep_waiting }
   if required.any(point => point.finding() is :too_slow) { return :failed }
   is_all_within = required.all(point => point.finding() is :within_allowance)
-  if is_all_within and has_same_types { :passed } else { :keep_waiting }
+  if is_all_within and types_allow_pass { :passed } else { :keep_waiting }
 }
 
 // The point is drawn, even the top of its band is within the allowance, and it isn't often over.

@@ -155,14 +155,27 @@ pub fn reasons(result: Comparison, policy: Policy) -> List<Text> {
     }
   }
 
+  if not result.timing_out.is_empty() {
+    sentences.push("{most_time_out} {type_list(result.timing_out)}.")
+  }
+
   sentences
 }
+
+const most_time_out = "Most of the trial's requests time out for"
 
 // The overall comparison's reasons, and then a sentence for each kind of type that stands out.
 pub fn reasons_by_type(result: Breakdown, policy: Policy) -> List<Text> {
   is_overruled = result.overall.verdict is :passed and result.verdict is not :passed
   var sentences: List<Text> = if is_overruled { [] } else { reasons(result.overall, policy) }
+
+  // Nothing else would say why a type that isn't waited for has prevented a pass.
+  rare_timing_out = result.types.filter(each => {
+    is_overruled and each.standing() is :too_rare and each.is_timing_out()
+  })
+
   for (opening, names) in [
+    (most_time_out, rare_timing_out.map(each => each.name)),
     ("Too slow when judged alone:", types_with(result, :failed)),
     ("Still waiting for", types_with(result, :awaited)),
     ("Too rare to wait for:", types_with(result, :too_rare)),

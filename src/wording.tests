@@ -13,6 +13,7 @@ test "the summary gives the verdict, its reasons and the figures" {
     FAIL
     The whole band is above the allowance at p50.
     Too few requests lie beyond p99: each release needs 10.
+    Most of the trial's requests time out for "sign".
 
     required  current ms  trial ms  shift      band  allowed  beyond  finding
     p50              100   timeout     +∞  +∞ to +∞      +20     250  too slow
@@ -33,6 +34,17 @@ test "each reason to wait is given" {
     "The trial release has 1 minute to resample, and needs 10.",
     `Only the trial release has "a�", "b", "c", "d", "e" and 1 more type, which can't be compared.`,
   ]
+}
+
+test "the types that time out come last, by name and shortened" {
+  current = ["f", "e", "d", "c", "b", "a\n"].map(name => Batch { name, count: 10, ms: 1 })
+  trial = current.map(batch => Batch { ..batch, ms: none }) + [Batch { count: 10, ms: none }]
+  expect reasons(comparison.compare(dealt(current), dealt(trial), median_policy), median_policy)
+    == [
+      "The whole band is above the allowance at p50.",
+      `Only the trial release has "sign", which can't be compared.`,
+      `Most of the trial's requests time out for "a�", "b", "c", "d", "e" and 1 more type.`,
+    ]
 }
 
 test "a reason to wait names the release that it's about" {
