@@ -51,6 +51,6 @@ With `--by-type`, rules 1, 2, 7 and 9 hold within each comparison: the overall o
 - A type with exactly the `--minor` percentage isn't minor, and `--mix` makes no difference to which types are.
 - `--allow-for` never changes the overall comparison, so a type that's within its own allowance can still fail the trial there.
 - The type in `--allow-for` loses the spaces around it, as a log's does, and then has to match exactly. Naming it twice is an error even with the same allowance. Types are put in order of name by their bytes, so capitals come first.
-- A panel shows a type's name as the summary does, in smaller letters if it's wide. With `--by-type`, the picture keeps at most two accents on a letter, and squeezes or stretches a line to a set width if it has characters whose width can't be guessed.
+- A panel shows a type's name as the summary does, in smaller letters if it's wide. The picture keeps at most two accents on a letter, and squeezes or stretches a line to a set width if it has characters whose width can't be guessed.
 - With `--since`, every rule but those on totals and on reading rows is about the requests from that time on. An earlier request is counted as "before the cutoff", and never also as outside the trial's minutes. A type that both releases had only earlier isn't named or judged, unless `--allow-for` names it, which keeps the trial waiting.
 - `--since` can cut a minute in two, and what's left of it counts as a minute. A request at exactly that time is judged. The time is read just as a log's is: spaces around it and digits past a nanosecond are dropped, and a leap second is the next second. It's shown with its fraction of a second, if it has one.

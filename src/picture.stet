@@ -19,19 +19,12 @@ const line_height = 20.0
 data Section { shapes: List<Html>, height: F64 }
 
 pub fn draw(result: Comparison, policy: Policy) -> Text {
-  reasons = wording.reasons(result, policy)
-  top = heading(result.verdict, reasons, (y, line) => svg.label("reason", left, y, line))
-  page(result.verdict, reasons, [top] + comparison_sections(result, policy))
+  page(result.verdict, wording.reasons(result, policy), comparison_sections(result, policy))
 }
 
 pub fn draw_by_type(result: Breakdown, policy: Policy) -> Text {
-  reasons = wording.reasons_by_type(result, policy)
-  top = heading(result.verdict, reasons, (y, line) => {
-    fitting.label("reason", left, y, line, font_size: 14.0, room: right - left)
-  })
-
-  sections = [top] + comparison_sections(result.overall, policy) + type_sections(result.types)
-  page(result.verdict, reasons, sections)
+  sections = comparison_sections(result.overall, policy) + type_sections(result.types)
+  page(result.verdict, wording.reasons_by_type(result, policy), sections)
 }
 
 fn comparison_sections(result: Comparison, policy: Policy) -> List<Section> {
@@ -45,7 +38,7 @@ fn comparison_sections(result: Comparison, policy: Policy) -> List<Section> {
 
 fn page(outcome: Verdict, reasons: [Text], sections: [Section]) -> Text {
   var groups = List<Html>(), y = 24.0
-  for section in sections {
+  for section in [heading(outcome, reasons)] + sections {
     groups.push(svg.moved_down(y, section.shapes))
     y += section.height + 12.0
   }
@@ -63,7 +56,7 @@ fn page(outcome: Verdict, reasons: [Text], sections: [Section]) -> Text {
 
 const style: Html = embed "style.html"
 
-fn heading(outcome: Verdict, reasons: [Text], label_line: fn(F64, Str) -> Html) -> Section {
+fn heading(outcome: Verdict, reasons: [Text]) -> Section {
   badge_width = 176.0
   var shapes: List<Html> = [
     svg.label("title", left, 24.0, "Response times: trial against current release"),
@@ -73,7 +66,7 @@ fn heading(outcome: Verdict, reasons: [Text], label_line: fn(F64, Str) -> Html) 
   var y = 32.0
   for line in wrapping.at_spaces(reasons.join("\n"), right - left, fitting.estimated_width) {
     y += line_height
-    shapes.push(label_line(y, line))
+    shapes.push(fitting.label("reason", left, y, line, font_size: 14.0, room: right - left))
   }
 
   Section { shapes, height: y + 8.0 }

@@ -349,6 +349,35 @@ test "an odd name is kept in its place, in the reasons and on its panel, and add
   expect pixels(between(labels[1], "textLength='", "'")) <= panel_width
 }
 
+// The heading when the first of these types has changed its share, and they all time out.
+fn heading_for(names: [Text]) -> Text {
+  var result = comparison.compare(steady(20, 100), steady(20, none), median_policy)
+  part = Part { so_far: 1, total: 1 }
+  result.share_change = ShareChange { minute: 0, current: part, trial: part, type_name: names[0] }
+  result.timing_out = names
+  sections_of(draw(result, median_policy)).heading
+}
+
+test "the reasons about a type's share and timeouts fit, whatever the names" (
+  runs: [(Printable, NameSize); 6],
+) {
+  lines = lines_of(heading_for(runs.map(((byte, size)) => "{Char(byte)}".repeat(size))))[2..]
+  expect lines[1].starts_with("The trial's share of &quot;")
+  expect lines.join(" ").ends_with("&quot; and 1 more type.")
+  expect lines.all(line => left + width_of(line, 14.0) <= right)
+}
+
+test "an odd name is kept in its place without --by-type too" {
+  accent = "\u{301}"
+  top = heading_for(["<b>a{accent.repeat(50)}" + "‱".repeat(99)])
+  labels = top.lines().filter(line => line.contains("‱"))
+  expect labels.size == 2
+  for label in labels {
+    expect label.contains("&lt;b&gt;a{accent}{accent}‱")
+    expect pixels(between(label, "textLength='", "'")) <= right - left
+  }
+}
+
 test "the cutoff is shown once, below the totals, which wrap so that billions of requests fit" {
   policy = Policy { ..median_policy, since: Timestamp.parse("2027-01-08T11:30:00.123456789+02:00") }
   (many, shown) = (99_999_999_999, "99,999,999,999")
