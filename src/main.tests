@@ -862,3 +862,14 @@ test "a minor type prevents a pass if its timeouts stand out only in its own min
     ])
   })
 }
+
+fn expect_hint(ran: CommandResult) {
+  expect ran.exit_code == 2 and ran.stdout == "" and ran.stderr.contains("write 99 for p99")
+}
+
+test "p99 that's written as a fraction gives no verdict" with scenarios {
+  with_tool(() => {
+    trial = run_of(10, 1, ms: 100) + run_of(10, 9, ms: 900)
+    expect_hint(run_on(run_of(10, 10, ms: 100), trial, "-p 0.99"))
+  })
+}
