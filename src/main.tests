@@ -873,3 +873,20 @@ test "p99 that's written as a fraction gives no verdict" with scenarios {
     expect_hint(run_on(run_of(10, 10, ms: 100), trial, "-p 0.99"))
   })
 }
+
+type Fraction = Decimal(5) where -1 <= it < 1
+
+test "any required percentile under 1 is refused, however many digits it has" (
+  fraction: Fraction,
+  is_first: Bool,
+) with scenarios {
+  options = if is_first { "--require={fraction} -p 50" } else { "-p 50 -p {fraction}" }
+  scenarios.run(main, autostart: false, () => expect_hint(run_on("", "", options)))
+}
+
+test "a required percentile can be from 1 to 99.999" with scenarios {
+  scenarios.run(main, autostart: false, () => {
+    expect run_on("", "", "-p 1 -p 99.999 -p 99.9000 -p 5e1").stderr
+      .contains("beyond p1, p50, p99.9, p99.999:")
+  })
+}
