@@ -12,6 +12,7 @@ import ./comparison { Policy, Required }
 import ./cutoff
 import ./logs { SplitLog }
 import ./matching { Mix }
+import ./percentiles { Requested }
 import ./picture
 import ./verdict { Verdict }
 import ./weights { Positive }
@@ -23,19 +24,19 @@ import ./wording
 data Options {
   current: cli.File,
   trial: cli.File,
-  out: cli.File?,                         // save the SVG here, in place of printing it
-  allow: Allowance = :relative(10),       // the allowed slowdown, such as 25ms or 5%
-  required: Required = [50, 90, 95, 99],  // has to pass, in place of 50, 90, 95 and 99
-  mix: Mix = :current,                    // the mix of request types to weight both to
-  min_beyond: Positive = 10,              // requests needed beyond a percentile to draw it
-  min_minutes: Positive = 10,             // minutes needed for a pass or a fail
-  confidence: Confidence = 95,            // the band's confidence
-  resamples: ResampleCount = 1000,        // how many times to resample the minutes
-  seed: Int = 1,                          // the seed for resampling
-  since: Text?,                           // judge only the requests from this time on
-  by_type: Bool,                          // also judge each type of request alone
-  minor: MinorLimit?,                     // don't wait for a type under this share (5 by default)
-  allow_for: List<TypeAllowance>,         // replaces --allow where that type is judged alone
+  out: cli.File?,                    // save the SVG here, in place of printing it
+  allow: Allowance = :relative(10),  // the allowed slowdown, such as 25ms or 5%
+  required: List<Requested>,         // has to pass, in place of 50, 90, 95 and 99
+  mix: Mix = :current,               // the mix of request types to weight both to
+  min_beyond: Positive = 10,         // requests needed beyond a percentile to draw it
+  min_minutes: Positive = 10,        // minutes needed for a pass or a fail
+  confidence: Confidence = 95,       // the band's confidence
+  resamples: ResampleCount = 1000,   // how many times to resample the minutes
+  seed: Int = 1,                     // the seed for resampling
+  since: Text?,                      // judge only the requests from this time on
+  by_type: Bool,                     // also judge each type of request alone
+  minor: MinorLimit?,                // don't wait for a type under this share (5 by default)
+  allow_for: List<TypeAllowance>,    // replaces --allow where that type is judged alone
 }
 
 Options is cli.Cli {
@@ -66,10 +67,8 @@ fn policy_from(options: Options) -> Policy {
     fail Failure { message: "that --confidence needs more --resamples" }
   }
 
-  var required = options.required.sorted()
-  required.dedup()
   Policy {
-    required,
+    required: required_from(options),
     allowance: options.allow,
     mix: options.mix,
     min_beyond: options.min_beyond,
@@ -81,6 +80,13 @@ fn policy_from(options: Options) -> Policy {
     },
     since: cutoff_from(options),
   }
+}
+
+fn required_from(options: Options) -> Required {
+  if options.required.is_empty() { return [50, 90, 95, 99] }
+  var required = options.required.map(each => each.percentile).sorted()
+  required.dedup()
+  required
 }
 
 // Returns none without --since.
