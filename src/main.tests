@@ -890,3 +890,17 @@ test "a required percentile can be from 1 to 99.999" with scenarios {
       .contains("beyond p1, p50, p99.9, p99.999:")
   })
 }
+
+test "two stray quotes can't hide the timeouts between them" with scenarios {
+  with_tool(() => {
+    row = "2027-01-08T09:00:00Z,auth,100,"
+    trial = "time,type,ms,note\n{row}\"a, \"\"b\"\"\"\n{row}\"x\n"
+      + timeouts("auth", 10, 6).replace("\n", ",\n")
+      + "{row}y\"\n"
+      + run_of(10, 4, ms: 100).replace("\n", ",\n")
+    scenarios.write_file("current.csv", "time,type,ms\n" + run_of(10, 4, ms: 100))
+    scenarios.write_file("trial.csv", trial)
+    expect run_command("current.csv trial.csv -p 50")
+      == refusal("trial.csv, line 3: a quote isn't closed")
+  })
+}
