@@ -177,6 +177,9 @@ pub fn Reader.add_line(edit self, line: [u8]) {
     }
   }
 
+  // No row carries on into the next line, where it could swallow a request.
+  claim if succeeds { not @rows.is_mid_row() }
+
   // A row from before the cutoff never reaches the requests that are judged, and any other does.
   claim @since == old @since
   claim if succeeds and csv.LineReader.add_line returned :row {

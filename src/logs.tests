@@ -93,6 +93,31 @@ test "a bad row is refused with its line" {
   expect problem_in("2027-01-08T09:30:00Z,\"sign,12") == :not_csv(:unclosed_quote)
 }
 
+table Note | cell: Str {
+  plain    | "x"
+  quoted   | `"a, ""b"""`
+  opening  | `"x`
+  reopened | `"x""`
+  closing  | `y"`
+}
+
+test "every line is counted, unless the first with a stray quote is refused" (notes: [Note; 4]) {
+  var text = "time,type,ms,{notes[0].cell}\n"
+  for note in notes[1..] { text.add("2027-01-08T09:30:00Z,sign,timeout,{note.cell}\n") }
+
+  if notes.find_where(note => note is :opening | :reopened | :closing) is some(at) {
+    kind: csv.ErrorKind = if notes[at] is :closing { :bare_quote } else { :unclosed_quote }
+    expect refusal_of(text) == InvalidLine { line: at + 1, problem: :not_csv(kind) }
+  } else {
+    expect read_log(text).timeout_count() == 3
+  }
+}
+
+fn refusal_of(text: Str) -> InvalidLine? {
+  _ = read_log(text) catch e { return e }
+  none
+}
+
 test "a damaged file is read or refused" (position: u16, new_byte: u8?) {
   var input = copy sample.bytes
   index = Int(position) % input.size
