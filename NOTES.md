@@ -45,7 +45,7 @@ With `--by-type`, rules 1, 2, 7 and 9 hold within each comparison: the overall o
 - The band always includes the observed shift.
 - The totals of requests and timeouts are unweighted, and include the requests that weren't compared. The current release's line also says how many were set aside, if any were.
 - Times are rounded to a microsecond as they're read. From 10 ms up they're shown to a tenth, but the verdict uses the full value, so a band that's shown as equal to the allowance can be too slow.
-- A repeated row counts again, and a last line needs no line ending, so a log that's cut off inside a number is read as it stands. A quoted cell can span lines, so two stray quotes can hide the rows between them.
+- A repeated row counts again, and a last line needs no line ending, so a log that's cut off inside a number is read as it stands.
 - A row that can't be read stops the run, even if the fault is in a column that's ignored. So do repeating the column time, type or ms, naming one file as both releases, saving over an input, and asking for too few resamples for the confidence. A log with only a header means keep waiting.
 - A type that's judged alone has its own span, pauses, cover and share of traffic. So a request of the current release can be compared there and set aside overall, or the other way around. Those that are compared overall decide whether the type is minor, and its place in the order.
 - A type with exactly the `--minor` percentage isn't minor, and `--mix` makes no difference to which types are.

@@ -198,6 +198,10 @@ pub fn Reader.add_line(edit self, line: [u8]) {
     :invalid(kind) => fail InvalidLine { line: @rows.error_line(), problem: :not_csv(kind) }
     :need_input => if not had_header and not @rows.names.is_empty() { @check_header() }
   }
+
+  if @rows.is_mid_row() {
+    fail InvalidLine { line: @rows.line, problem: :not_csv(:unclosed_quote) }
+  }
 }
 
 // There's one more request, and one more timeout exactly if the row's `ms` says so.
@@ -214,10 +218,6 @@ spec fn is_before(time_cell: Str, since: Timestamp?) -> Bool {
 
 pub fn Reader.finish(take self) -> SplitLog {
   claim if succeeds { identical(result, old @log) }
-
-  if @rows.end() is :invalid(kind) {
-    fail InvalidLine { line: @rows.error_line(), problem: :not_csv(kind) }
-  }
 
   if @rows.names.is_empty() { fail InvalidLine { line: 1, problem: :bad_header } }
   take @log

@@ -33,7 +33,7 @@ const other_names: List<Text> = ["id", "", "MS", "type ", "time,type,ms"]
 
 data OtherColumn { place: u8, name: u8, cell: Text }
 
-test "other columns make no difference, whatever they're called and hold" (
+test "other columns make no difference, whatever they're called and hold on one line" (
   others: List<OtherColumn>,
 ) {
   var header: List<Text> = ["time", "type", "ms"]
@@ -46,6 +46,11 @@ test "other columns make no difference, whatever they're called and hold" (
 
   var text = ""
   for cells in [header, row] { csv.add_exact_row(edit text, cells, ',', :lf) }
+  if others.any(other => other.cell.contains("\n")) {
+    expect read_log(text) fails InvalidLine { line: 2, problem: :not_csv(:unclosed_quote) }
+    return
+  }
+
   expect read_log(text).by_type
     == Map.of_pairs([("sign", [Request { minute: 1, response: :completed(12_000) }])])
 }
