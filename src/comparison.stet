@@ -86,12 +86,18 @@ pub fn compare(take current_log: RequestLog, trial_log: RequestLog, policy: Poli
     }
   }
 
-  // There's no pass or fail if the trial's share of traffic changed.
-  spec is_steady = not traffic_share.has_changed(current_counts, trial_counts)
+  // There's no pass or fail if the trial's share changed, overall or for a type with 1% of the mix.
+  spec has_changed_overall = traffic_share.has_changed(current_counts, trial_counts)
+  spec is_steady = not has_changed_overall and matching.is_mix_steady(kept, trial_log, types)
   claim if result.verdict is not :keep_waiting { is_steady }
   claim (result.share_change is none) == is_steady
   claim if result.share_change is some(change) {
-    traffic_share.is_first_widest(change, current_counts, trial_counts)
+    if has_changed_overall {
+      change.type_name is none
+        and traffic_share.is_first_widest(change, current_counts, trial_counts)
+    } else {
+      matching.is_foremost_change(change, kept, trial_log, types)
+    }
   }
 
   // A percentile is drawn exactly when both releases have enough requests beyond it.

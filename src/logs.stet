@@ -114,6 +114,14 @@ pub fn RequestLog.in_minutes_of(take self, trial: RequestLog) -> RequestLog {
   }
 
   minutes = trial_minutes.find(@minutes(), trial.minutes())
+  @during(minutes)
+}
+
+fn RequestLog.during(take self, minutes: Set<Int>) -> RequestLog {
+  claim every name: Text {
+    result.of_type(name) == (old self).of_type(name).filter(request => minutes.has(request.minute))
+  }
+
   var by_type = take @by_type
   for _, edit requests in by_type { requests.retain(request => minutes.has(request.minute)) }
   prove every name: Text {

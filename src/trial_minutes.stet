@@ -1,9 +1,8 @@
 // The trial's minutes, which run from its first request's to its last's, less any pauses. A thin
 // sliver misses many quiet minutes by chance, so a silence isn't always a pause.
-import ./traffic_share { Counts }
+part proofs/trial_minutes
 
-// A silence is a pause if a steady share would have sent the trial more requests than this in it.
-const most_missed_by_chance = 30
+import ./traffic_share { Counts }
 
 // Returns those of the current log's minutes that are the trial's. It visits no empty minute, since
 // one stray date can make the span centuries long.
@@ -15,18 +14,56 @@ pub fn find(current: Counts, trial: Counts) -> Set<Int> {
   active = trial.keys().sorted()
   (some(first), some(last)) = (active.first(), active.last()) else return Set()
 
-  var in_span = 0, in_silences = List.filled(active.size + 1, 0)
-  for minute, count in current {
-    if first <= minute <= last { in_span += count }
-    if not trial.has(minute) { in_silences[silence_at(minute, active)] += count }
+  prove every minute: Int { is_in_span(minute, trial) == (first <= minute <= last) }
+
+  in_span =
+    current.entry_list().sum(entry => if first <= entry.key <= last { entry.value } else { 0 })
+  prove in_span == count_in_span(current, trial)
+  in_silences = count_by_silence(current, trial, active)
+  trial_total = trial.values().sum()
+
+  var minutes = Set<Int>()
+  for minute, _ in current {
+    invariant every other: Int {
+      minutes.has(other)
+        == (current.has(other) and not _rest.has(other) and is_trial_minute(other, current, trial))
+    }
+
+    is_paused = not trial.has(minute)
+      and is_pause(trial_total, in_silences[silence_at(minute, active)], in_span)
+    prove is_paused == is_in_pause(minute, current, trial)
+    if first <= minute <= last and not is_paused { _ = minutes.add(minute) }
   }
 
-  trial_total = i128(trial.values().sum())
-  limit = i128(most_missed_by_chance) * in_span
-  Set.of(current.keys().filter(minute => {
-    first <= minute <= last
-      and (trial.has(minute) or trial_total * in_silences[silence_at(minute, active)] <= limit)
-  }))
+  minutes
+}
+
+// Whether a steady share would have sent the trial over 30 requests in a silence. The last two
+// counts are the current release's.
+fn is_pause(trial_total: Int, in_silence: Int, in_span: Int) -> Bool {
+  i128(trial_total) * in_silence > 30 * i128(in_span)
+}
+
+// The current release's requests in each silence. `active` has the minutes with a trial request.
+fn count_by_silence(current: Counts, trial: Counts, active: List<Int>) -> List<Int> {
+  proved require active.is_sorted()
+  proved require every minute: Int { active.has(minute) == trial.has(minute) }
+  claim result.size == active.size + 1
+  claim every minute, _ in current {
+    if not trial.has(minute) {
+      result[silence_at(minute, active)] == count_in_silence(minute, current, trial)
+    }
+  } by {
+    number_marks_silence(minute, current, trial, active)
+  }
+
+  var counts = List.filled(active.size + 1, 0)
+  for minute, count in current {
+    if not trial.has(minute) { counts[silence_at(minute, active)] += count }
+  }
+
+  prove every at, count in counts { count == count_numbered(at, current, trial, active) }
+  counts
 }
 
 // A silence is numbered by how many of the trial's active minutes come before it.
