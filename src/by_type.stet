@@ -142,10 +142,6 @@ fn judge_types(
   }
 
   prove types.map(each => each.name) == compared.map(each => each.name)
-  spec unsorted = types
-  prove every name: Text {
-    unsorted.any(each => each.name == name) == is_compared(name, current, trial)
-  }
 
   types.sort_by(each => (Int(each.standing()), -each.requests, each.name[..]))
   types

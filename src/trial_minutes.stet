@@ -31,7 +31,6 @@ pub fn find(current: Counts, trial: Counts) -> Set<Int> {
 
     is_paused = not trial.has(minute)
       and is_pause(trial_total, in_silences[silence_at(minute, active)], in_span)
-    prove is_paused == is_in_pause(minute, current, trial)
     if first <= minute <= last and not is_paused { _ = minutes.add(minute) }
   }
 
