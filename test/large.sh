@@ -14,6 +14,11 @@ grep -q ">2,016,000 requests, $(grep -c timeout current.csv) timeouts, 1,440 min
 totals="2,016,000 requests, $(grep -c timeout current.csv) timeouts, 720 minutes compared"
 grep -q ">$totals, 1,008,000 requests before the cutoff<" day.svg
 
+# A sliver that misses most minutes is compared with all of the day but its pause of four hours.
+awk 'NR == 1 || (NR % 4200 == 1 && !/T1[2-5]:/)' current.csv > sliver.csv
+"$PROGRAM" current.csv sliver.csv -o day.svg -p 50 --allow 50%
+grep -q '1,196 minutes compared, 341,600 requests outside' day.svg
+
 # Every request has a type of its own, so most percentiles land on an exact tie of weights.
 awk 'NR == 1 { print } NR > 1 && NR % 1008 == 1 { $2 = "t" NR; print }' FS=, OFS=, current.csv > types.csv
 cp types.csv same.csv
