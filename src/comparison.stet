@@ -136,7 +136,7 @@ pub fn compare(take current_log: RequestLog, trial_log: RequestLog, policy: Poli
         == (trial_log.by_type.has(name) and not kept.by_type.has(name))
   }
 
-  // So is a type that mostly times out, unless it does in the current release too.
+  // A type that mostly times out in just the trial is named too, and prevents a pass.
   claim every name: Text {
     result.timing_out.has(name) == is_timing_out(name, kept, trial_log)
   }
@@ -219,7 +219,8 @@ fn types_timing_out(current: RequestLog, trial: RequestLog) -> List<Text> {
   claim every name: Text { result.has(name) == is_timing_out(name, current, trial) }
 
   names = current.by_type.keys().filter(name => {
-    (before, after) = (current.of_type(name), trial.of_type(name))
+    before = current.by_type.get(name) else return false
+    after = trial.by_type.get(name) else return false
     timeouts = timeouts_in(after)
     timeouts >= 10 and timeouts > after.size / 2 and timeouts_in(before) <= before.size / 2
   })
@@ -231,7 +232,7 @@ fn timeouts_in(requests: [Request]) -> Int {
   requests.count(request => request.response is :timeout)
 }
 
-pub spec fn is_timing_out(name: Str, current: RequestLog, trial: RequestLog) -> Bool {
+spec fn is_timing_out(name: Str, current: RequestLog, trial: RequestLog) -> Bool {
   opaque
 
   current.by_type.has(name)

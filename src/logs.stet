@@ -17,7 +17,7 @@ pub fn RequestLog.new() -> RequestLog {
   RequestLog { by_type: Map() }
 }
 
-pub fn RequestLog.of_type(self, name: Str) -> [Request] { @by_type.get(name) else [] }
+pub spec fn RequestLog.of_type(self, name: Str) -> [Request] { @by_type.get(name) else [] }
 
 pub spec fn RequestLog.count_up_to(self, name: Str, rank: Int) -> Int {
   @of_type(name).count(request => request.response.rank() <= rank)
@@ -41,6 +41,12 @@ pub fn RequestLog.request_count(self) -> Int {
   claim result == @requests()
 
   @by_type.map((_, requests) => requests.size).sum()
+}
+
+pub fn RequestLog.request_count_of(self, name: Str) -> Size {
+  claim result == @of_type(name).size
+
+  @by_type.get(name)?.size else 0
 }
 
 pub fn RequestLog.timeout_count(self) -> Int {
@@ -114,6 +120,15 @@ pub fn RequestLog.in_minutes_of(take self, trial: RequestLog) -> RequestLog {
   }
 
   minutes = trial_minutes.find(@minutes(), trial.minutes())
+  prove every name: Text {
+    every request in @of_type(name) {
+      minutes.has(request.minute) == is_trial_minute(request.minute, self, trial)
+    }
+  } by {
+    // The search covers just the minutes with a request, but that's enough.
+    prove @has_minute(request.minute)
+  }
+
   @during(minutes)
 }
 

@@ -78,7 +78,7 @@ fn find_type_change(current: RequestLog, trial: RequestLog, types: [SharedType])
     100 * each.share >= all_shares and change_in(each, current, trial) is not none
   })
 
-  named = try changed.min_by(each => (-current.of_type(each.name).size, each.name[..]))
+  named = try changed.min_by(each => (-current.request_count_of(each.name), each.name[..]))
   change_in(named, current, trial)
 }
 
