@@ -1,8 +1,5 @@
 # Notes
 
-## Open questions
-- With `--by-type`, should a minor type's timeouts prevent a pass if they stand out only where it's judged alone? That happens if most of the current release's requests of it time out in the trial's minutes, but not in the type's own. Rule 14 says "always", so they do. If the overall comparison passed, the reasons then begin with `Most of the trial's requests time out for`.
-
 ## Rules that must always hold
 1. A trial never passes unless the whole band is within the allowance at every required percentile, and never fails unless the whole band is above it at one of them.
 2. A percentile with too few requests beyond it is never drawn, and if it's required, the trial doesn't pass.
@@ -17,7 +14,7 @@
 11. With `--by-type`, a trial never passes if any type fails alone, or if it wouldn't pass without the option.
 12. A type's figures and verdict are exactly those of a run on just its rows, with its allowance.
 13. No request from before `--since` has any say in the verdict. It changes nothing but the totals, overall and for each type.
-14. A compared type always prevents a pass if at least ten, and more than half, of the trial's requests of it time out, unless more than half of the current release's compared ones do too.
+14. A compared type always prevents a pass if at least ten, and more than half, of the trial's requests of it time out, unless more than half of the current release's compared ones do too. With `--by-type`, that goes for a minor type too, even if its timeouts stand out only where it's judged alone.
 
 With `--by-type`, rules 1, 2, 7 and 9 hold within each comparison: the overall one, and each type's. So one type's band can fail the trial, and a minor type that's still waiting prevents a pass only by rule 14. Rules 8 and 10 hold within each too, and if they rule out an overall verdict, the trial waits whatever the types show.
 
@@ -54,3 +51,4 @@ With `--by-type`, rules 1, 2, 7 and 9 hold within each comparison: the overall o
 - A panel shows a type's name as the summary does, in smaller letters if it's wide. The picture keeps at most two accents on a letter, and squeezes or stretches a line to a set width if it has characters whose width can't be guessed.
 - With `--since`, every rule but those on totals and on reading rows is about the requests from that time on. An earlier request is counted as "before the cutoff", and never also as outside the trial's minutes. A type that both releases had only earlier isn't named or judged, unless `--allow-for` names it, which keeps the trial waiting.
 - `--since` can cut a minute in two, and what's left of it counts as a minute. A request at exactly that time is judged. The time is read just as a log's is: spaces around it and digits past a nanosecond are dropped, and a leap second is the next second. It's shown with its fraction of a second, if it has one.
+- If a minor type's timeouts prevent a pass though the overall comparison passed, the reasons begin with `Most of the trial's requests time out for`.
