@@ -2,32 +2,119 @@
 import server/scenarios { CommandResult, run_command }
 import ./model
 
-// Ten minutes of requests, which take `ms` in the first minute and 1 ms more in each of the others.
-fn csv_of(count: Int, ms: Int) -> Text {
-  var text = "time,type,ms\r\n"
-  for number in 0..count {
-    text.add("2027-01-08T09:0{number % 10}:30Z,sign,{ms + number % 10}\r\n")
+// Rows of one type for a run of minutes, which starts `from` minutes after 09:00 on 2027-01-08.
+// They all take `ms`, or time out if that's none.
+fn rows(
+  name: Str,
+  minutes: Int,
+  per_minute: Int,
+  ms: Int?,
+  from: Int = 0,
+  zone: Str = "Z",
+) -> List<Text> {
+  nine = time.parse("2027-01-08T09:00:00Z") else panic("not a time")
+  outcome = ms_cell(ms)
+  var lines = List<Text>()
+  for minute in from..from + minutes {
+    clock = time.format(nine + 1m * minute)
+    for number in 0..per_minute {
+      lines.push("{clock.cut_last(':').0}:{(number % 60).zero_pad(2)}{zone},{name},{outcome}")
+    }
   }
 
-  text
+  lines
 }
 
-fn with_tool(scene: fn()) {
+fn ms_cell(ms: Int?) -> Text {
+  if ms is some(number) { "{number}" } else { "timeout" }
+}
+
+// Ten minutes of rows, which take `ms` in the first minute and 1 ms more in each of the others.
+fn slowing(name: Str, per_minute: Int, ms: Int) -> List<Text> {
+  var lines = List<Text>()
+  for minute in 0..10 {
+    lines.append(rows(name, 1, per_minute, ms + minute, from: minute))
+  }
+
+  lines
+}
+
+fn log_file(lines: [Text], ending: Str = "\n") -> Text {
+  "time,type,ms{ending}" + lines.map(line => line + ending).join("")
+}
+
+fn sample(per_minute: Int, ms: Int) -> Text {
+  log_file(slowing("sign", per_minute, ms), ending: "\r\n")
+}
+
+fn with_tool(scene: fn()) { scenarios.run(main, autostart: false, scene) }
+
+// The tool, on a machine that already has these logs.
+fn with_samples(scene: fn()) {
   files: List<(Text, Text)> = [
-    ("current", csv_of(1000, 100)),
-    ("similar", csv_of(1000, 105)),
-    ("slow", csv_of(1000, 150)),
-    ("sliver", csv_of(100, 100)),
-    ("odd", csv_of(1000, 100) + "2027-01-08T09:00:00Z,<script>&õ,timeout\n"),
-    ("broken", "time,type,ms\n2027-01-08T09:00:00Z,sign,-4\n"),
+    ("current", sample(100, ms: 100)),
+    ("similar", sample(100, ms: 105)),
+    ("slow", sample(100, ms: 150)),
+    ("sliver", sample(10, ms: 100)),
+    ("odd", sample(100, ms: 100) + "2027-01-08T09:00:00Z,<script>&õ,timeout\n"),
+    ("broken", log_file(["2027-01-08T09:00:00Z,sign,-4"])),
   ]
   scenarios.run(main, autostart: false, files: files.map(file => (file.0[..], file.1.bytes)), scene)
 }
 
 fn code_of(arguments: Str) -> Int { run_command("{arguments} --resamples 39").exit_code }
 
+fn run_on(current: [Text], trial: [Text], options: Str = "-p 50") -> CommandResult {
+  scenarios.write_file("current.csv", log_file(current))
+  scenarios.write_file("trial.csv", log_file(trial))
+  run_command("current.csv trial.csv -o plot.svg {options}")
+}
+
+fn refusal(message: Str) -> CommandResult {
+  CommandResult { exit_code: 2, stderr: "shiftplot: {message}\n" }
+}
+
+// The summary has just these reasons, and so does the picture, where a long one is wrapped.
+fn expect_verdict(ran: CommandResult, code: Int, reasons: [Str]) {
+  expect ran.exit_code == code and ran.stdout == ""
+  expect ran.stderr.cut_text("\n\n").0.lines()[1..] == reasons
+  labels = saved_picture().lines().filter(line => line.starts_with("<text class='reason' "))
+  shown = labels.filter_map(label => label.trim_suffix("</text>").cut('>').1)
+  expect shown.join(" ") == reasons.join(" ")
+}
+
+fn expect_totals(ran: CommandResult, current: Str, trial: Str) {
+  expect ran.stderr.ends_with("\ncurrent: {current}\ntrial:   {trial}\n")
+  expect is_in_picture(current) and is_in_picture(trial)
+}
+
+// The rows of the summary's first table, with single spaces.
+fn table_of(ran: CommandResult) -> List<Text> {
+  figures = ran.stderr.split_text("\n\n").get(1) else panic("no table")
+  figures.lines()[1..].map(row => row.words().list().join(" "))
+}
+
+fn is_in_picture(label: Str) -> Bool { saved_picture().contains(">{label}</text>") }
+
+fn saved_picture() -> Text {
+  saved = scenarios.read_file("plot.svg") else panic("no picture was saved")
+  saved.replace("&#39;", "'").replace("&quot;", `"`)
+}
+
+const all_within = "The whole band is within the allowance at every required percentile."
+const too_slow = "The whole band is above the allowance at p50."
+const signs_time_out = `Most of the trial's requests time out for "sign".`
+
+fn share_changed(clock: Str, trial: Int, current: Int, subject: Str = "traffic") -> Text {
+  "The trial's share of {subject} changed: before 2027-01-08T{clock}:00Z, "
+    + "it had {trial}% of its requests, and the current release {current}%."
+}
+
+const each_type = "-p 50 --by-type"
+const since_ten_past = "-p 50 --since 2027-01-08T09:10:00Z"
+
 test "each verdict has its exit code" with scenarios {
-  with_tool(() => {
+  with_samples(() => {
     expect code_of("current similar") == 0
     expect code_of("current slow") == 1
     expect code_of("slow current") == 0
@@ -36,7 +123,7 @@ test "each verdict has its exit code" with scenarios {
 }
 
 test "the options set the policy" with scenarios {
-  with_tool(() => {
+  with_samples(() => {
     expect code_of("current slow --allow 50ms") == 0
     expect code_of("current slow --allow 49.999ms") == 1
     expect code_of("current similar --allow 4%") == 1
@@ -47,7 +134,7 @@ test "the options set the policy" with scenarios {
 }
 
 test "by default, it weights to the current mix and draws a 95% band" with scenarios {
-  with_tool(() => {
+  with_samples(() => {
     printed = run_command("current sliver").stdout
     expect printed.contains("weighted to the current release&#39;s mix")
     expect printed.contains(">95% band<") and printed.contains(">under 10 requests beyond<")
@@ -56,7 +143,7 @@ test "by default, it weights to the current mix and draws a 95% band" with scena
 }
 
 test "the options for resampling reach the picture" with scenarios {
-  with_tool(() => {
+  with_samples(() => {
     printed = run_command("current sliver --confidence 80 --resamples 70 --seed 6").stdout
     expect printed.contains(">80% band<")
     expect printed.contains("from 70 resamples of whole minutes, with seed 6.")
@@ -66,8 +153,7 @@ test "the options for resampling reach the picture" with scenarios {
 test "a rare type's slowdown decides p75 only in the even mix" with scenarios {
   with_tool(() => {
     for (name, ms) in [("before", 500), ("after", 900)] {
-      rare_rows = csv_of(100, ms).trim_prefix("time,type,ms\r\n").replace("sign", "renew")
-      scenarios.write_file(name, csv_of(900, 100) + rare_rows)
+      scenarios.write_file(name, log_file(slowing("sign", 90, ms: 100) + slowing("renew", 10, ms)))
     }
 
     expect code_of("before after -p 75") == 0
@@ -77,14 +163,14 @@ test "a rare type's slowdown decides p75 only in the even mix" with scenarios {
 
 test "by default, a verdict takes ten minutes" with scenarios {
   with_tool(() => {
-    (ten, nine) = (run_of(10, 4, ms: 100), run_of(9, 4, ms: 100))
+    (ten, nine) = (rows("auth", 10, 4, ms: 100), rows("auth", 9, 4, ms: 100))
     expect run_on(ten, nine).exit_code == 3
     expect run_on(ten, nine, "-p 50 --min-minutes 9").exit_code == 0
   })
 }
 
 test "by default, it allows 10% at p50, p90, p95 and p99" with scenarios {
-  with_tool(() => {
+  with_samples(() => {
     ran = run_command("current similar")
     expect ran.exit_code == 0
     expect ran.stderr == """
@@ -105,21 +191,17 @@ test "by default, it allows 10% at p50, p90, p95 and p99" with scenarios {
 }
 
 test "timeouts count in repeated rows, in any spelling and on an unfinished line" with scenarios {
-  with_tool(() => {
-    rows =
+  with_samples(() => {
+    timeouts =
       ["timeout", "timeout", " TIMEOUT ", `"Timeout"`].map(ms => "2027-01-08T09:00:00Z,sign,{ms}")
-    scenarios.write_file("trial", csv_of(100, 100) + "\n" + rows.join("\n"))
+    scenarios.write_file("trial", sample(10, ms: 100) + "\n" + timeouts.join("\n"))
     expect run_command("current trial --resamples 39").stderr
       .contains("trial:   104 requests, 4 timeouts,")
   })
 }
 
-fn refusal(message: Str) -> CommandResult {
-  CommandResult { exit_code: 2, stderr: "shiftplot: {message}\n" }
-}
-
 test "a mistake gives a message and no verdict" with scenarios {
-  with_tool(() => {
+  with_samples(() => {
     expect run_command("current x") == refusal(`"x": no such file or folder`)
     expect run_command("current broken")
       == refusal("broken, line 2: expected the word timeout, or milliseconds from 0 to 10^12")
@@ -135,7 +217,7 @@ test "a mistake gives a message and no verdict" with scenarios {
 }
 
 test "the picture is printed or saved, and shows the verdict and the allowance" with scenarios {
-  with_tool(() => {
+  with_samples(() => {
     for (trial, shown) in [("similar", "PASS"), ("slow", "FAIL"), ("sliver", "KEEP WAITING")] {
       arguments = "current {trial} --resamples 39 --allow 12.5ms --mix even"
       printed = run_command(arguments).stdout
@@ -149,7 +231,7 @@ test "the picture is printed or saved, and shows the verdict and the allowance" 
 }
 
 test "a type's name can't add markup to the picture" with scenarios {
-  with_tool(() => {
+  with_samples(() => {
     printed = run_command("current odd --resamples 39").stdout
     expect printed.contains("&lt;script&gt;&amp;õ") and not printed.contains("<script")
     expect printed.contains(">1,001 requests, 1 timeout, 10 minutes compared<")
@@ -157,68 +239,29 @@ test "a type's name can't add markup to the picture" with scenarios {
 }
 
 test "a picture that can't be saved is an error, and never replaces an input" with scenarios {
-  with_tool(() => {
+  with_samples(() => {
     expect code_of("current similar -o missing/plot.svg") == 2
     expect run_command("current similar -o similar") == refusal("--out is one of the inputs")
-    expect scenarios.read_file("similar") == csv_of(1000, 105)
+    expect scenarios.read_file("similar") == sample(100, ms: 105)
     expect run_command("current similar -o ./current") == refusal("--out is one of the inputs")
-    expect scenarios.read_file("current") == csv_of(1000, 100)
+    expect scenarios.read_file("current") == sample(100, ms: 100)
   })
-}
-
-// Rows for a run of minutes, which starts `from` minutes after 09:00.
-fn run_of(minutes: Int, per_minute: Int, ms: Int, from: Int = 0) -> Text {
-  var text = ""
-  for minute in 540 + from..540 + from + minutes {
-    clock = "{(minute / 60).zero_pad(2)}:{(minute % 60).zero_pad(2)}"
-    for number in 0..per_minute {
-      text.add("2027-01-08T{clock}:{(number % 60).zero_pad(2)}Z,auth,{ms}\n")
-    }
-  }
-
-  text
-}
-
-fn run_on(current: Str, trial: Str, options: Str = "-p 50") -> CommandResult {
-  scenarios.write_file("current.csv", "time,type,ms\n{current}")
-  scenarios.write_file("trial.csv", "time,type,ms\n{trial}")
-  run_command("current.csv trial.csv -o plot.svg {options}")
-}
-
-// The summary has just these reasons, and so does the picture, where a long one is wrapped.
-fn expect_verdict(ran: CommandResult, code: Int, reasons: [Str]) {
-  expect ran.exit_code == code and ran.stdout == ""
-  expect ran.stderr.cut_text("\n\n").0.lines()[1..] == reasons
-  labels = saved_picture().lines().filter(line => line.starts_with("<text class='reason' "))
-  shown = labels.filter_map(label => label.trim_suffix("</text>").cut('>').1)
-  expect shown.join(" ") == reasons.join(" ")
-}
-
-fn expect_totals(ran: CommandResult, current: Str, trial: Str) {
-  expect ran.stderr.ends_with("\ncurrent: {current}\ntrial:   {trial}\n")
-  expect is_in_picture(current) and is_in_picture(trial)
-}
-
-fn is_in_picture(label: Str) -> Bool { saved_picture().contains(">{label}</text>") }
-
-fn saved_picture() -> Text {
-  saved = scenarios.read_file("plot.svg") else panic("no picture was saved")
-  saved.replace("&#39;", "'").replace("&quot;", `"`)
 }
 
 test "a busy hour before the trial doesn't hide its slowdown" with scenarios {
   with_tool(() => {
-    ran = run_on(run_of(30, 2, ms: 200, from: -30) + run_of(10, 2, ms: 100), run_of(10, 2, ms: 130))
-    expect_verdict(ran, 1, ["The whole band is above the allowance at p50."])
+    ran = run_on(
+      rows("auth", 30, 2, ms: 200, from: -30) + rows("auth", 10, 2, ms: 100),
+      rows("auth", 10, 2, ms: 130),
+    )
+    expect_verdict(ran, 1, [too_slow])
   })
 }
 
-const all_within = "The whole band is within the allowance at every required percentile."
-
 test "a quiet hour before the trial counts only in the totals" with scenarios {
   with_tool(() => {
-    earlier = run_of(30, 2, ms: 100, from: -30) + "2027-01-08T08:55:02Z,sign,timeout\n"
-    ran = run_on(earlier + run_of(10, 2, ms: 200), run_of(10, 2, ms: 200))
+    earlier = rows("auth", 30, 2, ms: 100, from: -30) + rows("sign", 1, 1, ms: none, from: -5)
+    ran = run_on(earlier + rows("auth", 10, 2, ms: 200), rows("auth", 10, 2, ms: 200))
     expect_verdict(ran, 0, [all_within])
     expect_totals(
       ran,
@@ -230,7 +273,10 @@ test "a quiet hour before the trial counts only in the totals" with scenarios {
 
 test "a current log that stops early gives no verdict" with scenarios {
   with_tool(() => {
-    ran = run_on(run_of(10, 2, ms: 200), run_of(10, 2, ms: 260) + run_of(30, 2, ms: 130, from: 10))
+    ran = run_on(
+      rows("auth", 10, 2, ms: 200),
+      rows("auth", 10, 2, ms: 260) + rows("auth", 30, 2, ms: 130, from: 10),
+    )
     expect_verdict(ran, 3, [
       "The current log misses the minutes of 60 of the trial's 80 requests.",
       share_changed("09:10", 25, 100),
@@ -240,25 +286,26 @@ test "a current log that stops early gives no verdict" with scenarios {
 
 test "the current log has to cover 90% of the trial's requests" with scenarios {
   with_tool(() => {
-    current = run_of(18, 2, ms: 100)
-    covered = run_on(current, run_of(20, 2, ms: 100))
+    current = rows("auth", 18, 2, ms: 100)
+    covered = run_on(current, rows("auth", 20, 2, ms: 100))
     expect_verdict(covered, 0, [all_within])
     expect_totals(
       covered,
       "36 requests, 0 timeouts, 18 minutes compared",
       "40 requests, 0 timeouts, 20 minutes compared",
     )
-    expect_verdict(run_on(current, run_of(20, 2, ms: 130) + run_of(1, 1, ms: 130, from: 20)), 3, [
-      "The whole band is above the allowance at p50.",
-      "The current log misses the minutes of 5 of the trial's 41 requests.",
-    ])
+    expect_verdict(
+      run_on(current, rows("auth", 20, 2, ms: 130) + rows("auth", 1, 1, ms: 130, from: 20)),
+      3,
+      [too_slow, "The current log misses the minutes of 5 of the trial's 41 requests."],
+    )
   })
 }
 
 test "an earlier day can't serve as the current log" with scenarios {
   with_tool(() => {
-    today = run_of(10, 100, ms: 100)
-    expect_verdict(run_on(today.replace("01-08", "01-07"), today), 3, [
+    yesterday = rows("auth", 10, 100, ms: 100, from: -24 * 60)
+    expect_verdict(run_on(yesterday, rows("auth", 10, 100, ms: 100)), 3, [
       "Too few requests lie beyond p50: each release needs 10.",
       "The current log misses the minutes of 1,000 of the trial's 1,000 requests.",
       "The current release has 0 minutes to resample, and needs 10.",
@@ -269,23 +316,23 @@ test "an earlier day can't serve as the current log" with scenarios {
 }
 
 // The current release takes 200 ms, but 8 s in its last minute.
-fn with_bad_minute(minutes: Int, per_minute: Int) -> Text {
-  run_of(minutes - 1, per_minute, ms: 200) + run_of(1, per_minute, ms: 8000, from: minutes - 1)
+fn with_bad_minute(minutes: Int, per_minute: Int) -> List<Text> {
+  rows("auth", minutes - 1, per_minute, ms: 200)
+    + rows("auth", 1, per_minute, ms: 8000, from: minutes - 1)
 }
 
 test "one bad minute doesn't buy the trial a larger allowance" with scenarios {
   with_tool(() => {
-    expect_verdict(run_on(with_bad_minute(30, 40), run_of(30, 40, ms: 590), "-p 99"), 3, [
+    expect_verdict(run_on(with_bad_minute(30, 40), rows("auth", 30, 40, ms: 590), "-p 99"), 3, [
       "The allowance at p99 depends on the current release's slower minutes.",
     ])
 
     (current, options) = (with_bad_minute(12, 4), "-p 95 --min-beyond=2")
-    ran = run_on(current, run_of(12, 4, ms: 590), options)
+    ran = run_on(current, rows("auth", 12, 4, ms: 590), options)
     expect_verdict(ran, 3, [
       "The allowance at p95 depends on the current release's slower minutes.",
     ])
-    expect ran.stderr.lines()[4].words().list().join(" ")
-      == "p95 8,000 590 -7,410 -7,410 to +390 +800 2 unclear"
+    expect table_of(ran) == ["p95 8,000 590 -7,410 -7,410 to +390 +800 2 unclear"]
     expect is_in_picture("unclear")
   })
 }
@@ -294,17 +341,21 @@ test "despite one bad minute, a trial may touch the percentage or a fixed allowa
     with scenarios {
   with_tool(() => {
     (current, options) = (with_bad_minute(12, 4), "-p 95 --min-beyond=2")
-    expect_verdict(run_on(current, run_of(12, 4, ms: 220), options), 0, [all_within])
-    expect_verdict(run_on(current, run_of(12, 4, ms: 590), "{options} -a 390ms"), 0, [all_within])
+    expect_verdict(run_on(current, rows("auth", 12, 4, ms: 220), options), 0, [all_within])
+    expect_verdict(run_on(current, rows("auth", 12, 4, ms: 590), "{options} -a 390ms"), 0, [
+      all_within,
+    ])
   })
 }
 
 // One busy minute, and a stray request in each of the next nine.
-fn bunched(busy: Int, ms: Int) -> Text { run_of(1, busy, ms) + run_of(9, 1, ms, from: 1) }
+fn bunched(busy: Int, ms: Int) -> List<Text> {
+  rows("auth", 1, busy, ms) + rows("auth", 9, 1, ms, from: 1)
+}
 
 test "stray requests don't make up a release's minutes" with scenarios {
   with_tool(() => {
-    even = run_of(10, 4, ms: 100)
+    even = rows("auth", 10, 4, ms: 100)
     for (busy, percent) in [(50, 85), (1000, 99)] {
       expect_verdict(run_on(even, bunched(busy, ms: 100)), 3, [
         share_changed("09:01", percent, 10),
@@ -319,7 +370,7 @@ test "stray requests don't make up a release's minutes" with scenarios {
 
     ran = run_on(bunched(20, ms: 50), even)
     expect_verdict(ran, 3, [
-      "The whole band is above the allowance at p50.",
+      too_slow,
       share_changed("09:01", 10, 69),
       "The current release's requests are bunched: they're worth 2 minutes, and it needs 10.",
     ])
@@ -331,22 +382,12 @@ test "stray requests don't make up a release's minutes" with scenarios {
   })
 }
 
-fn share_changed(clock: Str, trial: Int, current: Int) -> Text {
-  "The trial's share of traffic changed: before 2027-01-08T{clock}:00Z, "
-    + "it had {trial}% of its requests, and the current release {current}%."
-}
-
-const too_slow = "The whole band is above the allowance at p50."
-
 test "a slow trial that's ramped up at a quiet time waits, and each stage alone fails"
     with scenarios {
   with_tool(() => {
-    current = run_of(30, 5, ms: 200) + run_of(10, 5, ms: 100, from: 30)
-    (early, late) = (run_of(30, 1, ms: 260), run_of(10, 30, ms: 130, from: 30))
-    expect_verdict(run_on(current, early + late), 3, [
-      "The trial's share of traffic changed: before 2027-01-08T09:30:00Z, "
-        + "it had 9% of its requests, and the current release 75%.",
-    ])
+    current = rows("auth", 30, 5, ms: 200) + rows("auth", 10, 5, ms: 100, from: 30)
+    (early, late) = (rows("auth", 30, 1, ms: 260), rows("auth", 10, 30, ms: 130, from: 30))
+    expect_verdict(run_on(current, early + late), 3, [share_changed("09:30", 9, 75)])
     for stage in [early, late] { expect_verdict(run_on(current, stage), 1, [too_slow]) }
   })
 }
@@ -354,8 +395,8 @@ test "a slow trial that's ramped up at a quiet time waits, and each stage alone 
 test "a healthy trial that's ramped up at the peak waits, and each stage alone passes"
     with scenarios {
   with_tool(() => {
-    current = run_of(30, 5, ms: 100) + run_of(10, 5, ms: 200, from: 30)
-    (early, late) = (run_of(30, 2, ms: 100), run_of(10, 40, ms: 200, from: 30))
+    current = rows("auth", 30, 5, ms: 100) + rows("auth", 10, 5, ms: 200, from: 30)
+    (early, late) = (rows("auth", 30, 2, ms: 100), rows("auth", 10, 40, ms: 200, from: 30))
     expect_verdict(run_on(current, early + late), 3, [too_slow, share_changed("09:30", 13, 75)])
     for stage in [early, late] { expect_verdict(run_on(current, stage), 0, [all_within]) }
   })
@@ -363,13 +404,13 @@ test "a healthy trial that's ramped up at the peak waits, and each stage alone p
 
 test "a gap of a tenth is no change of share, but one more request makes it one" with scenarios {
   with_tool(() => {
-    current = run_of(20, 25, ms: 100)
-    rising = run_of(10, 20, ms: 100) + run_of(10, 30, ms: 100, from: 10)
+    current = rows("auth", 20, 25, ms: 100)
+    rising = rows("auth", 10, 20, ms: 100) + rows("auth", 10, 30, ms: 100, from: 10)
     expect_verdict(run_on(current, rising), 0, [all_within])
 
-    falling = run_of(10, 30, ms: 100) + run_of(10, 20, ms: 100, from: 10)
+    falling = rows("auth", 10, 30, ms: 100) + rows("auth", 10, 20, ms: 100, from: 10)
     expect_verdict(run_on(current, falling), 0, [all_within])
-    expect_verdict(run_on(current, falling + run_of(1, 1, ms: 100)), 3, [
+    expect_verdict(run_on(current, falling + rows("auth", 1, 1, ms: 100)), 3, [
       share_changed("09:10", 60, 50),
     ])
   })
@@ -377,10 +418,10 @@ test "a gap of a tenth is no change of share, but one more request makes it one"
 
 test "with 100 requests, the gap may be 0.2 and no more" with scenarios {
   with_tool(() => {
-    current = run_of(20, 10, ms: 100)
-    trial = run_of(10, 3, ms: 130) + run_of(10, 7, ms: 130, from: 10)
+    current = rows("auth", 20, 10, ms: 100)
+    trial = rows("auth", 10, 3, ms: 130) + rows("auth", 10, 7, ms: 130, from: 10)
     expect_verdict(run_on(current, trial), 1, [too_slow])
-    expect_verdict(run_on(current, trial + run_of(1, 1, ms: 130, from: 10)), 3, [
+    expect_verdict(run_on(current, trial + rows("auth", 1, 1, ms: 130, from: 10)), 3, [
       too_slow,
       share_changed("09:10", 30, 50),
     ])
@@ -389,30 +430,26 @@ test "with 100 requests, the gap may be 0.2 and no more" with scenarios {
 
 test "the earlier of two equal gaps is given, in UTC, and 12.5% goes up" with scenarios {
   with_tool(() => {
-    current = run_of(30, 5, ms: 100).replace("Z", "+02:00")
-    trial = (run_of(30, 2, ms: 100) + run_of(10, 10, ms: 100, from: 10)).replace("Z", "+02:00")
+    current = rows("auth", 30, 5, ms: 100, zone: "+02:00")
+    trial = rows("auth", 30, 2, ms: 100, zone: "+02:00")
+      + rows("auth", 10, 10, ms: 100, from: 10, zone: "+02:00")
     expect_verdict(run_on(current, trial), 3, [share_changed("07:10", 13, 33)])
   })
 }
 
 test "a burst of a type that isn't compared is no change of share" with scenarios {
   with_tool(() => {
-    burst = run_of(5, 30, ms: 50, from: 15).replace("auth", "enroll")
-    expect_verdict(run_on(run_of(20, 10, ms: 100), run_of(20, 5, ms: 130) + burst), 1, [
+    burst = rows("enroll", 5, 30, ms: 50, from: 15)
+    expect_verdict(run_on(rows("auth", 20, 10, ms: 100), rows("auth", 20, 5, ms: 130) + burst), 1, [
       too_slow,
       `Only the trial release has "enroll", which can't be compared.`,
     ])
   })
 }
 
-// Rows of one type, for a run of minutes as in `run_of`.
-fn typed(name: Str, minutes: Int, per_minute: Int, ms: Int, from: Int = 0) -> Text {
-  run_of(minutes, per_minute, ms, from).replace("auth", name)
+fn with_status(ms: Int, name: Str = "status") -> List<Text> {
+  rows("auth", 10, 6, ms: 200) + rows(name, 10, 2, ms)
 }
-
-const each_type = "-p 50 --by-type"
-
-fn with_status(ms: Int) -> Text { run_of(10, 6, ms: 200) + typed("status", 10, 2, ms) }
 
 test "a quick type that takes twice as long fails the trial only with --by-type" with scenarios {
   with_tool(() => {
@@ -456,16 +493,15 @@ test "a quick type that takes twice as long fails the trial only with --by-type"
 
 test "a type with an = in its name can have its own allowance" with scenarios {
   with_tool(() => {
-    [current, trial] =
-      [40, 80].map(ms => with_status(ms).replace("status", "op=status")) else panic("two logs")
+    (current, trial) = (with_status(40, "op=status"), with_status(80, "op=status"))
     ran = run_on(current, trial, "{each_type} --allow-for op=status=40ms")
     expect_verdict(ran, 0, [all_within])
     expect ran.stderr.contains(`Type "op=status": PASS`)
   })
 }
 
-fn with_revokes(auth_per_minute: Int) -> Text {
-  run_of(10, auth_per_minute, ms: 200) + typed("revoke", 4, 1, ms: 300)
+fn with_revokes(auth_per_minute: Int) -> List<Text> {
+  rows("auth", 10, auth_per_minute, ms: 200) + rows("revoke", 4, 1, ms: 300)
 }
 
 test "a type with under 5% of the compared requests isn't waited for" with scenarios {
@@ -476,10 +512,10 @@ test "a type with under 5% of the compared requests isn't waited for" with scena
     ])
 
     // Of the 100 requests that aren't set aside, 5 are revokes.
-    current = run_of(10, 9, ms: 200)
-      + run_of(5, 1, ms: 200)
-      + run_of(1, 10, ms: 200, from: 20)
-      + typed("revoke", 5, 1, ms: 300)
+    current = rows("auth", 10, 9, ms: 200)
+      + rows("auth", 5, 1, ms: 200)
+      + rows("auth", 1, 10, ms: 200, from: 20)
+      + rows("revoke", 5, 1, ms: 300)
     expect_verdict(run_on(current, with_revokes(3), each_type), 3, [`Still waiting for "revoke".`])
     expect run_on(current, with_revokes(3), "{each_type} --minor 5.001").exit_code == 0
   })
@@ -488,8 +524,8 @@ test "a type with under 5% of the compared requests isn't waited for" with scena
 test "minor types still fail, and go by the current release's requests" with scenarios {
   with_tool(() => {
     current =
-      run_of(10, 6, ms: 200) + typed("sign", 10, 2, ms: 400) + typed("status", 10, 3, ms: 40)
-    trial = with_status(80) + typed("sign", 10, 3, ms: 400).replace(",400", ",timeout")
+      rows("auth", 10, 6, ms: 200) + rows("sign", 10, 2, ms: 400) + rows("status", 10, 3, ms: 40)
+    trial = with_status(80) + rows("sign", 10, 3, ms: none)
     expect_verdict(run_on(current, trial, "{each_type} --minor 30"), 1, [
       signs_time_out,
       `Too slow when judged alone: "status", "sign".`,
@@ -499,9 +535,10 @@ test "minor types still fail, and go by the current release's requests" with sce
 
 test "a change of the overall share keeps the trial waiting, though a type fails" with scenarios {
   with_tool(() => {
-    current = run_of(20, 5, ms: 200) + typed("status", 20, 1, ms: 40)
-    trial =
-      run_of(10, 1, ms: 200) + run_of(10, 9, ms: 200, from: 10) + typed("status", 20, 1, ms: 80)
+    current = rows("auth", 20, 5, ms: 200) + rows("status", 20, 1, ms: 40)
+    trial = rows("auth", 10, 1, ms: 200)
+      + rows("auth", 10, 9, ms: 200, from: 10)
+      + rows("status", 20, 1, ms: 80)
     expect_verdict(run_on(current, trial, each_type), 3, [
       share_changed("09:10", 17, 50),
       `Too slow when judged alone: "status".`,
@@ -523,15 +560,15 @@ test "a named type is waited for, however rare or misspelled it is" with scenari
 test "a type's summary is that of a run on just its rows, with every option" with scenarios {
   with_tool(() => {
     // The trial's first minute has no status check, and it has no request before that.
-    var current = "", trial = ""
+    var current = List<Text>(), trial = List<Text>()
     for minute in -2..20 {
-      current.add(typed("status", 1, 3, ms: 40 + minute % 7, from: minute))
+      current.append(rows("status", 1, 3, ms: 40 + minute % 7, from: minute))
       if minute > 0 {
-        trial.add(typed("status", 1, 2, ms: 45 + minute, from: minute))
+        trial.append(rows("status", 1, 2, ms: 45 + minute, from: minute))
       }
     }
 
-    others = run_of(20, 6, ms: 200)
+    others = rows("auth", 20, 6, ms: 200)
     options = "-p 25 -p 80 --min-beyond 3 --min-minutes 5 --confidence 80 --resamples 19 --seed 4"
     alone = run_on(current, trial, "{options} --allow 30%")
     ran = run_on(others + current, others + trial, "{options} --by-type --allow-for status=30%")
@@ -542,12 +579,12 @@ test "a type's summary is that of a run on just its rows, with every option" wit
 
 test "with no type to judge, --by-type adds nothing" with scenarios {
   with_tool(() => {
-    expect run_on(with_status(40), "", each_type) == run_on(with_status(40), "")
+    expect run_on(with_status(40), [], each_type) == run_on(with_status(40), [])
   })
 }
 
 test "a mistake in the options for types gives no verdict" with scenarios {
-  with_tool(() => {
+  with_samples(() => {
     expect run_command("current similar --allow-for status=40ms")
       == refusal("--allow-for needs --by-type")
     expect run_command("current similar --minor 5") == refusal("--minor needs --by-type")
@@ -566,30 +603,23 @@ test "a mistake in the options for types gives no verdict" with scenarios {
   })
 }
 
-const since_ten_past = "-p 50 --since 2027-01-08T09:10:00Z"
-
-fn median_row(ran: CommandResult) -> Text {
-  row = ran.stderr.lines().first_where(line => line.starts_with("p50 ")) else panic("no table")
-  row.words().list().join(" ")
-}
-
 test "the time in the reason for a change of share gets the latest stage its verdict"
     with scenarios {
   with_tool(() => {
-    current = run_of(10, 8, ms: 200) + run_of(10, 8, ms: 100, from: 10)
-    trial = run_of(10, 1, ms: 240) + run_of(10, 6, ms: 120, from: 10)
+    current = rows("auth", 10, 8, ms: 200) + rows("auth", 10, 8, ms: 100, from: 10)
+    trial = rows("auth", 10, 1, ms: 240) + rows("auth", 10, 6, ms: 120, from: 10)
     expect run_on(current, trial).stderr.contains(share_changed("09:10", 14, 50))
 
     ran = run_on(current, trial, since_ten_past)
     expect_verdict(ran, 1, [too_slow])
-    expect median_row(ran) == "p50 100 120 +20 +20 to +20 +10 30 too slow"
+    expect table_of(ran) == ["p50 100 120 +20 +20 to +20 +10 30 too slow"]
   })
 }
 
 test "--since takes any zone, and is shown in UTC after the whole logs' totals" with scenarios {
   with_tool(() => {
-    current = run_of(10, 8, ms: 100) + run_of(10, 8, ms: 200, from: 10)
-    trial = run_of(10, 1, ms: 100) + run_of(10, 6, ms: 200, from: 10)
+    current = rows("auth", 10, 8, ms: 100) + rows("auth", 10, 8, ms: 200, from: 10)
+    trial = rows("auth", 10, 1, ms: 100) + rows("auth", 10, 6, ms: 200, from: 10)
     ran = run_on(current, trial, "-p 50 --since 2027-01-08T11:10:00+02:00")
     expect_verdict(ran, 0, [all_within])
     expect ran.stderr.ends_with("""
@@ -604,65 +634,71 @@ test "--since takes any zone, and is shown in UTC after the whole logs' totals" 
 
 test "a cold start is skipped, in whatever order and zone its rows come" with scenarios {
   with_tool(() => {
-    cold_start = run_of(10, 2, ms: 400) + "2027-01-08T11:09:59.999+02:00,warm-up,900\n"
-    trial = run_of(10, 2, ms: 105, from: 10) + cold_start
-    ran = run_on(run_of(20, 2, ms: 100), trial, since_ten_past)
+    cold_start = rows("auth", 10, 2, ms: 400) + ["2027-01-08T11:09:59.999+02:00,warm-up,900"]
+    trial = rows("auth", 10, 2, ms: 105, from: 10) + cold_start
+    ran = run_on(rows("auth", 20, 2, ms: 100), trial, since_ten_past)
     expect_verdict(ran, 0, [all_within])
-    expect median_row(ran) == "p50 100 105 +5 +5 to +5 +10 10 within"
+    expect table_of(ran) == ["p50 100 105 +5 +5 to +5 +10 10 within"]
   })
 }
 
 test "a type that the trial had only before --since is one that it lacks" with scenarios {
   with_tool(() => {
-    current = run_of(20, 3, ms: 100) + typed("sign", 20, 1, ms: 300)
-    ran = run_on(current, run_of(20, 3, ms: 100) + typed("sign", 10, 1, ms: 300), since_ten_past)
+    current = rows("auth", 20, 3, ms: 100) + rows("sign", 20, 1, ms: 300)
+    ran = run_on(
+      current,
+      rows("auth", 20, 3, ms: 100) + rows("sign", 10, 1, ms: 300),
+      since_ten_past,
+    )
     expect_verdict(ran, 3, [`Only the current release has "sign", which can't be compared.`])
-    expect median_row(ran) == "p50 100 100 0 0 to 0 +10 15 within"
+    expect table_of(ran) == ["p50 100 100 0 0 to 0 +10 15 within"]
   })
 }
 
 test "the current log has to cover just the trial's requests from --since on" with scenarios {
   with_tool(() => {
-    trial = run_of(10, 20, ms: 100) + run_of(12, 2, ms: 100, from: 10)
-    expect_verdict(run_on(run_of(20, 2, ms: 100), trial, since_ten_past), 3, [
+    trial = rows("auth", 10, 20, ms: 100) + rows("auth", 12, 2, ms: 100, from: 10)
+    expect_verdict(run_on(rows("auth", 20, 2, ms: 100), trial, since_ten_past), 3, [
       "The current log misses the minutes of 4 of the trial's 24 requests.",
     ])
-    expect_verdict(run_on(run_of(12, 2, ms: 100, from: 10), trial, since_ten_past), 0, [all_within])
+    expect_verdict(run_on(rows("auth", 12, 2, ms: 100, from: 10), trial, since_ten_past), 0, [
+      all_within,
+    ])
 
-    stray = run_of(1, 15, ms: 100) + typed("sign", 1, 1, ms: 100, from: 10)
-    expect run_on(run_of(1, 16, ms: 100), stray, since_ten_past).stderr
+    stray = rows("auth", 1, 15, ms: 100) + rows("sign", 1, 1, ms: 100, from: 10)
+    expect run_on(rows("auth", 1, 16, ms: 100), stray, since_ten_past).stderr
       .contains("The current log misses the minutes of 1 of the trial's 1 request.")
   })
 }
 
 test "a --since after every request means keep waiting" with scenarios {
   with_tool(() => {
-    rows = run_of(20, 2, ms: 100)
-    ran = run_on(rows, rows, "-p 50 --since 2027-01-08T10:00:00Z")
+    log = rows("auth", 20, 2, ms: 100)
+    ran = run_on(log, log, "-p 50 --since 2027-01-08T10:00:00Z")
     expect_verdict(ran, 3, [
       "Too few requests lie beyond p50: each release needs 10.",
       "The current release has 0 minutes to resample, and needs 10.",
       "The trial release has 0 minutes to resample, and needs 10.",
     ])
-    expect median_row(ran) == "p50 - - - - - 0 too few"
+    expect table_of(ran) == ["p50 - - - - - 0 too few"]
   })
 }
 
 test "requests before --since neither fail a type nor keep it from being minor" with scenarios {
   with_tool(() => {
-    others = run_of(20, 4, ms: 200) + typed("revoke", 11, 1, ms: 300)
-    trial = others + typed("status", 10, 2, ms: 90) + typed("status", 10, 2, ms: 40, from: 10)
-    ran = run_on(others + typed("status", 20, 2, ms: 40), trial, "{since_ten_past} --by-type")
+    others = rows("auth", 20, 4, ms: 200) + rows("revoke", 11, 1, ms: 300)
+    trial = others + rows("status", 10, 2, ms: 90) + rows("status", 10, 2, ms: 40, from: 10)
+    ran = run_on(others + rows("status", 20, 2, ms: 40), trial, "{since_ten_past} --by-type")
     expect_verdict(ran, 0, [all_within, `Too rare to wait for: "revoke".`])
-    expect median_row(ran) == "p50 200 200 0 0 to 0 +20 30 within"
+    expect table_of(ran) == ["p50 200 200 0 0 to 0 +20 30 within"]
   })
 }
 
 test "a --since before every request only adds its line, to each type's summary too"
     with scenarios {
   with_tool(() => {
-    current = run_of(10, 3, ms: 100) + typed("sign", 10, 2, ms: 300)
-    trial = run_of(10, 3, ms: 100) + typed("sign", 10, 2, ms: 360)
+    current = rows("auth", 10, 3, ms: 100) + rows("sign", 10, 2, ms: 300)
+    trial = rows("auth", 10, 3, ms: 100) + rows("sign", 10, 2, ms: 360)
     expected = run_on(current, trial, each_type).stderr.lines().map(line => {
       if line.starts_with("trial: ") {
         "{line}\nJudged since 2027-01-08T08:00:00Z.\n"
@@ -679,7 +715,7 @@ test "a --since before every request only adds its line, to each type's summary 
 }
 
 test "a mistake in --since, or in a row before it, gives no verdict" with scenarios {
-  with_tool(() => {
+  with_samples(() => {
     for since in [
       "2027-01-08T07:10:00", "2027-01-08", "2027-01-08T09:10Z", "2027-02-30T09:10:00Z",
       "2027-01-08T09:10:00Z,", "9999-12-31T23:59:59-01:00", "1799399400", "",
@@ -702,18 +738,14 @@ fn time_at(tick: Tick, zone: time.Offset) -> Text {
   Timestamp.of(Moment.from_seconds(20 * tick)).format_with_offset(zone)
 }
 
-fn rows_from(first: Tick, rows: [TimedRow]) -> Text {
-  var text = ""
-  for row in rows.filter(row => row.tick >= first) {
-    outcome: Text = if row.ms is some(ms) { "{ms}" } else { "timeout" }
-    text.add("{time_at(row.tick, row.zone)},{row.kind.name},{outcome}\n")
-  }
-
-  text
+fn rows_from(first: Tick, timed: [TimedRow]) -> List<Text> {
+  timed
+    .filter(row => row.tick >= first)
+    .map(row => "{time_at(row.tick, row.zone)},{row.kind.name},{ms_cell(row.ms)}")
 }
 
 // The exit code, the summary and the picture's sections, apart from the totals and the cutoff.
-fn judgment_of(current: Str, trial: Str, options: Str) -> (Int, Text, List<Text>) {
+fn judgment_of(current: [Text], trial: [Text], options: Str) -> (Int, Text, List<Text>) {
   ran = run_on(current, trial, options)
   expect ran.exit_code is 0 | 1 | 3
   lines = ran.stderr.lines().filter(line => {
@@ -735,7 +767,7 @@ test "--since judges just as a run on logs that were cut by hand" (
 ) with scenarios {
   var options = "-p 25 -a 2ms --min-beyond 1 --min-minutes 1 --confidence 70 --resamples 19"
   if is_by_type { options.add(" --by-type --minor 30") }
-  scenarios.run(main, autostart: false, () => {
+  with_tool(() => {
     since = "--since {time_at(first, zone)}"
     expect judgment_of(rows_from(0, current), rows_from(0, trial), "{options} {since}")
       == judgment_of(rows_from(first, current), rows_from(first, trial), options)
@@ -744,9 +776,9 @@ test "--since judges just as a run on logs that were cut by hand" (
 
 test "a steady, thin sliver is compared with all of the quiet minutes" with scenarios {
   with_tool(() => {
-    current = run_of(30, 10, ms: 100) + run_of(100, 2, ms: 300, from: 30)
-    var trial = run_of(30, 1, ms: 100)
-    for minute in 34..130 by 5 { trial.add(run_of(1, 1, ms: 300, from: minute)) }
+    current = rows("auth", 30, 10, ms: 100) + rows("auth", 100, 2, ms: 300, from: 30)
+    var trial = rows("auth", 30, 1, ms: 100)
+    for minute in 34..130 by 5 { trial.append(rows("auth", 1, 1, ms: 300, from: minute)) }
     ran = run_on(current, trial, "-p 80")
     expect_verdict(ran, 0, [all_within])
     expect_totals(
@@ -757,24 +789,20 @@ test "a steady, thin sliver is compared with all of the quiet minutes" with scen
   })
 }
 
-// Rows as in `typed`, which all time out.
-fn timeouts(name: Str, minutes: Int, per_minute: Int, from: Int = 0) -> Text {
-  typed(name, minutes, per_minute, ms: 0, from).replace(",0\n", ",timeout\n")
-}
-
 test "a silence in which the trial was due 30 requests is chance, and any more is a pause"
     with scenarios {
   with_tool(() => {
     // The trial has 120 requests. Of the current release's 48 in its span, 12 are in the first
     // silence and 13 in the second.
-    var current = run_of(3, 1, ms: 100) + run_of(2, 6, ms: 100, from: 7), trial = ""
-    current.add(run_of(2, 6, ms: 900, from: 16) + timeouts("auth", 1, 1, from: 17))
+    var current = rows("auth", 3, 1, ms: 100) + rows("auth", 2, 6, ms: 100, from: 7)
+    var trial = List<Text>()
+    current.append(rows("auth", 2, 6, ms: 900, from: 16) + rows("auth", 1, 1, ms: none, from: 17))
     for (from, minutes) in [(0, 7), (9, 7), (18, 6)] {
-      current.add(run_of(minutes, 1, ms: 100, from))
-      trial.add(run_of(minutes, 6, ms: 130, from))
+      current.append(rows("auth", minutes, 1, ms: 100, from))
+      trial.append(rows("auth", minutes, 6, ms: 130, from))
     }
 
-    outside = run_of(2, 1, ms: 900, from: -2) + run_of(1, 1, ms: 900, from: 24)
+    outside = rows("auth", 2, 1, ms: 900, from: -2) + rows("auth", 1, 1, ms: 900, from: 24)
     ran = run_on(current + outside, trial)
     expect_verdict(ran, 1, [too_slow])
     expect_totals(
@@ -785,45 +813,39 @@ test "a silence in which the trial was due 30 requests is chance, and any more i
   })
 }
 
-fn type_changed(name: Str, clock: Str, trial: Int, current: Int) -> Text {
-  share_changed(clock, trial, current).replace("traffic", "\"{name}\"")
-}
-
 test "a type whose share falls as it slows keeps the trial waiting" with scenarios {
   with_tool(() => {
-    current = run_of(20, 4, ms: 100)
-      + typed("sign", 10, 6, ms: 300)
-      + typed("sign", 10, 6, ms: 600, from: 10)
-    early = run_of(10, 1, ms: 100) + typed("sign", 10, 19, ms: 450)
-    late = run_of(10, 19, ms: 100, from: 10) + typed("sign", 10, 1, ms: 900, from: 10)
+    current = rows("auth", 20, 4, ms: 100)
+      + rows("sign", 10, 6, ms: 300)
+      + rows("sign", 10, 6, ms: 600, from: 10)
+    early = rows("auth", 10, 1, ms: 100) + rows("sign", 10, 19, ms: 450)
+    late = rows("auth", 10, 19, ms: 100, from: 10) + rows("sign", 10, 1, ms: 900, from: 10)
     expect_verdict(run_on(current, early + late, "-p 90"), 3, [
-      `The trial's share of "sign" changed: before 2027-01-08T09:10:00Z, `
-        + "it had 95% of its requests, and the current release 50%.",
+      share_changed("09:10", 95, 50, subject: `"sign"`),
     ])
   })
 }
 
 test "a change of mix can't fail the trial, and just its commonest type is named" with scenarios {
   with_tool(() => {
-    current = typed("status", 40, 8, ms: 100)
-      + typed("sign", 20, 2, ms: 300)
-      + typed("sign", 20, 2, ms: 600, from: 20)
-    early = typed("sign", 20, 1, ms: 300) + typed("status", 20, 7, ms: 100)
-    late = typed("sign", 20, 7, ms: 600, from: 20) + typed("status", 20, 1, ms: 100, from: 20)
+    current = rows("status", 40, 8, ms: 100)
+      + rows("sign", 20, 2, ms: 300)
+      + rows("sign", 20, 2, ms: 600, from: 20)
+    early = rows("sign", 20, 1, ms: 300) + rows("status", 20, 7, ms: 100)
+    late = rows("sign", 20, 7, ms: 600, from: 20) + rows("status", 20, 1, ms: 100, from: 20)
     expect_verdict(run_on(current, early + late, "-p 85 --by-type"), 3, [
       "The whole band is above the allowance at p85.",
-      type_changed("status", "09:20", 88, 50),
+      share_changed("09:20", 88, 50, subject: `"status"`),
       `Still waiting for "status", "sign".`,
     ])
   })
 }
 
-const signs_time_out = `Most of the trial's requests time out for "sign".`
-
 test "a rare type that mostly times out prevents a pass, even if it's minor" with scenarios {
   with_tool(() => {
-    current = run_of(10, 20, ms: 100) + typed("sign", 1, 1, ms: 300, from: 4)
-    trial = run_of(10, 4, ms: 100) + timeouts("sign", 10, 1) + typed("sign", 9, 1, ms: 300)
+    current = rows("auth", 10, 20, ms: 100) + rows("sign", 1, 1, ms: 300, from: 4)
+    trial =
+      rows("auth", 10, 4, ms: 100) + rows("sign", 10, 1, ms: none) + rows("sign", 9, 1, ms: 300)
     expect_verdict(run_on(current, trial), 3, [signs_time_out])
     expect_verdict(run_on(current, trial, each_type), 3, [
       signs_time_out,
@@ -835,15 +857,15 @@ test "a rare type that mostly times out prevents a pass, even if it's minor" wit
 test "just half, only nine, or the same trouble in the current release is no bar to a pass"
     with scenarios {
   with_tool(() => {
-    current = run_of(10, 20, ms: 100)
-      + typed("sign", 1, 1, ms: 300, from: 4)
-      + typed("revoke", 1, 1, ms: 300, from: 4)
-      + timeouts("poll", 1, 1, from: 4)
-    trial = run_of(10, 4, ms: 100)
-      + timeouts("sign", 10, 1)
-      + typed("sign", 10, 1, ms: 300)
-      + timeouts("revoke", 9, 1)
-      + timeouts("poll", 10, 1)
+    current = rows("auth", 10, 20, ms: 100)
+      + rows("sign", 1, 1, ms: 300, from: 4)
+      + rows("revoke", 1, 1, ms: 300, from: 4)
+      + rows("poll", 1, 1, ms: none, from: 4)
+    trial = rows("auth", 10, 4, ms: 100)
+      + rows("sign", 10, 1, ms: none)
+      + rows("sign", 10, 1, ms: 300)
+      + rows("revoke", 9, 1, ms: none)
+      + rows("poll", 10, 1, ms: none)
     expect_verdict(run_on(current, trial), 0, [all_within])
   })
 }
@@ -852,9 +874,10 @@ test "a minor type prevents a pass if its timeouts stand out only in its own min
     with scenarios {
   with_tool(() => {
     // The current release's signs timed out only before the trial had any.
-    current =
-      run_of(10, 40, ms: 100) + timeouts("sign", 2, 1) + typed("sign", 1, 1, ms: 300, from: 6)
-    trial = run_of(10, 20, ms: 100) + timeouts("sign", 5, 2, from: 5)
+    current = rows("auth", 10, 40, ms: 100)
+      + rows("sign", 2, 1, ms: none)
+      + rows("sign", 1, 1, ms: 300, from: 6)
+    trial = rows("auth", 10, 20, ms: 100) + rows("sign", 5, 2, ms: none, from: 5)
     expect_verdict(run_on(current, trial), 0, [all_within])
     expect_verdict(run_on(current, trial, each_type), 3, [
       signs_time_out,
@@ -869,8 +892,8 @@ fn expect_hint(ran: CommandResult) {
 
 test "p99 that's written as a fraction gives no verdict" with scenarios {
   with_tool(() => {
-    trial = run_of(10, 1, ms: 100) + run_of(10, 9, ms: 900)
-    expect_hint(run_on(run_of(10, 10, ms: 100), trial, "-p 0.99"))
+    trial = rows("auth", 10, 1, ms: 100) + rows("auth", 10, 9, ms: 900)
+    expect_hint(run_on(rows("auth", 10, 10, ms: 100), trial, "-p 0.99"))
   })
 }
 
@@ -881,12 +904,12 @@ test "any required percentile under 1 is refused, however many digits it has" (
   is_first: Bool,
 ) with scenarios {
   options = if is_first { "--require={fraction} -p 50" } else { "-p 50 -p {fraction}" }
-  scenarios.run(main, autostart: false, () => expect_hint(run_on("", "", options)))
+  with_tool(() => expect_hint(run_on([], [], options)))
 }
 
 test "a required percentile can be from 1 to 99.999" with scenarios {
-  scenarios.run(main, autostart: false, () => {
-    expect run_on("", "", "-p 1 -p 99.999 -p 99.9000 -p 5e1").stderr
+  with_tool(() => {
+    expect run_on([], [], "-p 1 -p 99.999 -p 99.9000 -p 5e1").stderr
       .contains("beyond p1, p50, p99.9, p99.999:")
   })
 }
@@ -895,10 +918,10 @@ test "two stray quotes can't hide the timeouts between them" with scenarios {
   with_tool(() => {
     row = "2027-01-08T09:00:00Z,auth,100,"
     trial = "time,type,ms,note\n{row}\"a, \"\"b\"\"\"\n{row}\"x\n"
-      + timeouts("auth", 10, 6).replace("\n", ",\n")
+      + rows("auth", 10, 6, ms: none).map(line => "{line},\n").join("")
       + "{row}y\"\n"
-      + run_of(10, 4, ms: 100).replace("\n", ",\n")
-    scenarios.write_file("current.csv", "time,type,ms\n" + run_of(10, 4, ms: 100))
+      + rows("auth", 10, 4, ms: 100).map(line => "{line},\n").join("")
+    scenarios.write_file("current.csv", log_file(rows("auth", 10, 4, ms: 100)))
     scenarios.write_file("trial.csv", trial)
     expect run_command("current.csv trial.csv -p 50")
       == refusal("trial.csv, line 3: a quote isn't closed")
