@@ -155,6 +155,20 @@ test "a picture that can't be saved is an error, and never replaces an input" wi
   })
 }
 
+test "a bad row is found after good ones, whatever their columns" with scenarios {
+  with_samples(() => {
+    scenarios.write_file(
+      "trial.csv",
+      "ms,host,type,time\r\n"
+        + " TIMEOUT ,\"a, b\",auth,2027-01-08T09:00:00+02:00\r\n"
+        + "12.5,c,auth,2027-01-08T07:01:00Z\r\n"
+        + "-4,c,auth,2027-01-08T07:02:00Z\r\n",
+    )
+    expect run_command("current trial.csv -o plot.svg")
+      == refusal("trial.csv, line 4: expected the word timeout, or milliseconds from 0 to 10^12")
+  })
+}
+
 test "two stray quotes can't hide the timeouts between them" with scenarios {
   with_tool(() => {
     row = "2027-01-08T09:00:00Z,auth,100,"

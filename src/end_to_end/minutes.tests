@@ -1,7 +1,10 @@
 // Which minutes are compared, whether the current log covers them, and what they're worth.
 import server/scenarios
 import ../main { with_tool }
-import ./runs { all_within, expect_totals, expect_verdict, rows, run_on, share_changed, too_slow }
+import ./runs {
+  all_within, expect_totals, expect_verdict, rows, run_on, share_changed, signs_time_out, table_of,
+  too_slow,
+}
 
 test "a busy hour before the trial doesn't hide its slowdown" with scenarios {
   with_tool(() => {
@@ -143,5 +146,29 @@ test "stray requests don't make up a release's minutes" with scenarios {
       "29 requests, 0 timeouts, 10 minutes compared",
       "40 requests, 0 timeouts, 10 minutes compared",
     )
+  })
+}
+
+test "the reasons about minutes keep their places among all the others" with scenarios {
+  with_tool(() => {
+    current = rows("auth", 6, 4, ms: 100) + rows("sign", 6, 1, ms: 300) + rows("old", 1, 1, ms: 50)
+    trial = rows("auth", 1, 40, ms: 200)
+      + rows("auth", 11, 2, ms: 200, from: 1)
+      + rows("sign", 12, 1, ms: none)
+      + rows("new", 1, 1, ms: 50)
+    ran = run_on(current, trial, "-p 50 -p 99")
+    expect_verdict(ran, 3, [
+      too_slow,
+      "Too few requests lie beyond p99: each release needs 10.",
+      "The current log misses the minutes of 18 of the trial's 75 requests.",
+      share_changed("09:01", 55, 17),
+      "The current release has 6 minutes to resample, and needs 10.",
+      `Only the current release has "old", which can't be compared.`,
+      "The trial release's requests are bunched: they're worth 3 minutes, and it needs 10.",
+      `Only the trial release has "new", which can't be compared.`,
+      signs_time_out,
+    ])
+    expect table_of(ran)
+      == ["p50 100 200 +100 +100 to +100 +10 15 too slow", "p99 - - - - - 0 too few"]
   })
 }

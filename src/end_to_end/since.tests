@@ -78,6 +78,22 @@ test "the current log has to cover just the trial's requests from --since on" wi
   })
 }
 
+test "requests before --since are counted apart from those that are set aside or uncovered"
+    with scenarios {
+  with_tool(() => {
+    trial = rows("auth", 5, 3, ms: none) + rows("auth", 12, 2, ms: 100, from: 12)
+    ran = run_on(rows("auth", 22, 2, ms: 100), trial, since_ten_past)
+    expect_verdict(ran, 3, ["The current log misses the minutes of 4 of the trial's 24 requests."])
+    expect table_of(ran) == ["p50 100 100 0 0 to 0 +10 10 within"]
+    expect ran.stderr.lines().last_items(3) == [
+      "current: 44 requests, 0 timeouts, 10 minutes compared, 20 requests before the cutoff, "
+        + "4 requests outside the trial's minutes",
+      "trial:   39 requests, 15 timeouts, 12 minutes compared, 15 requests before the cutoff",
+      "Judged since 2027-01-08T09:10:00Z.",
+    ]
+  })
+}
+
 test "a --since after every request means keep waiting" with scenarios {
   with_tool(() => {
     log = rows("auth", 20, 2, ms: 100)
