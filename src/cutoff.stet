@@ -69,11 +69,11 @@ spec fn adds_only_totals(
   trial: RequestLog,
 ) -> Bool {
   after == Comparison { ..before, current: after.current, trial: after.trial }
-    and has_counted(before.current, after.current, current)
-    and has_counted(before.trial, after.trial, trial)
+    and has_earlier_in_totals(before.current, after.current, current)
+    and has_earlier_in_totals(before.trial, after.trial, trial)
 }
 
-spec fn has_counted(before: Release, after: Release, earlier: RequestLog) -> Bool {
+spec fn has_earlier_in_totals(before: Release, after: Release, earlier: RequestLog) -> Bool {
   Release { requests, timeouts, before_cutoff, .. } = after
   after == Release { ..before, requests, timeouts, before_cutoff }
     and requests == before.requests + earlier.requests()

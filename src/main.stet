@@ -10,6 +10,7 @@ import ./bands { Confidence, ResampleCount, Resampling }
 import ./by_type { MinorLimit, TypePolicy }
 import ./comparison { Policy, Required }
 import ./cutoff
+import ./log_reader { InvalidLine, Problem, Reader }
 import ./logs { SplitLog }
 import ./matching { Mix }
 import ./percentiles { Requested }
@@ -92,8 +93,8 @@ fn required_from(options: Options) -> Required {
 // Returns none without --since.
 fn cutoff_from(options: Options) -> Timestamp? {
   text = try options.since
-  logs.parse_time(text.trim())
-    else fail Failure { message: "--since: {logs.Problem.bad_time.message()}" }
+  log_reader.parse_time(text.trim())
+    else fail Failure { message: "--since: {Problem.bad_time.message()}" }
 }
 
 // Returns none without --by-type.
@@ -117,11 +118,11 @@ fn type_policy_from(options: Options) -> TypePolicy? {
 }
 
 fn read_log(file: cli.File, since: Timestamp?) -> SplitLog {
-  var reader = logs.Reader.new(since)
+  var reader = Reader.new(since)
   {
     io.reader(file.path()).each_line(line => reader.add_line(line))
     reader.finish()
-  } catch logs.InvalidLine(invalid) {
+  } catch InvalidLine(invalid) {
     fail Failure { message: "{file.text()}, line {invalid.line}: {invalid.problem.message()}" }
   }
 }

@@ -1,3 +1,5 @@
+import ./logs { RequestLog }
+
 fn read_log(text: [u8]) -> RequestLog { read_split(text, since: none).judged }
 
 fn read_split(text: [u8], since: Timestamp?) -> SplitLog {
