@@ -4,6 +4,7 @@ import ./allowance { Allowance }
 import ./bands { Resampling, Spread }
 import ./logs { Request, RequestLog }
 import ./matching { Matched, Mix, is_worth }
+import ./minute_counts
 import ./percentiles { Percentile }
 import ./response { Response }
 import ./samples { Bounds, SharedType, is_count_beyond, is_percentile }
@@ -67,8 +68,8 @@ pub fn compare(take current_log: RequestLog, trial_log: RequestLog, policy: Poli
 
   // Each release's counts come from its own log, and both are weighted to the same mix.
   spec types = matching.shared_types(kept, trial_log, policy.mix)
-  spec current_counts = matching.minutes_of(kept, types)
-  spec trial_counts = matching.minutes_of(trial_log, types)
+  spec current_counts = minute_counts.of_types(kept, types)
+  spec trial_counts = minute_counts.of_types(trial_log, types)
   claim result.current.minutes == current_counts.size
   claim result.trial.minutes == trial_counts.size
   claim is_worth(result.current.worth, current_counts.values())

@@ -1,6 +1,6 @@
 // One release's requests, by type.
+import ./minute_counts
 import ./response { Response }
-import ./traffic_share { Counts }
 import ./trial_minutes
 
 // `minute` counts from the start of 1970, in UTC.
@@ -61,48 +61,16 @@ pub spec fn RequestLog.requests_during(self, other: RequestLog) -> Int {
   @by_type.values().sum(requests => requests.count(request => other.has_minute(request.minute)))
 }
 
-// How many requests there are in each minute that has any.
-fn RequestLog.minutes(self) -> Counts {
-  claim every minute: Int { result.has(minute) == @has_minute(minute) }
-  claim every minute: Int {
-    (result.get(minute) else 0)
-      == @by_type.values().sum(requests => requests.count(request => request.minute == minute))
-  }
-
-  claim result.values().sum() == @requests()
-
-  var minutes = Map<Int, Int>()
-  for _, requests in @by_type { add_minutes(edit minutes, requests) }
-
-  minutes
-}
-
-fn add_minutes(edit minutes: Counts, requests: [Request]) {
-  claim every minute: Int {
-    minutes.has(minute)
-      == ((old minutes).has(minute) or requests.any(request => request.minute == minute))
-  }
-
-  claim every minute: Int {
-    (minutes.get(minute) else 0)
-      == ((old minutes).get(minute) else 0) + requests.count(request => request.minute == minute)
-  }
-
-  claim minutes.values().sum() == (old minutes).values().sum() + requests.size
-
-  for request in requests { minutes.get_or_insert(request.minute, 0) += 1 }
-}
-
 pub fn RequestLog.request_count_during(self, other: RequestLog) -> Int {
   claim result == @requests_during(other)
 
-  minutes = other.minutes()
+  minutes = minute_counts.of_log(other)
   @by_type.map((_, requests) => requests.count(request => minutes.has(request.minute))).sum()
 }
 
 // Whether this is one of the trial's minutes, going by the requests of every type.
 pub spec fn is_trial_minute(minute: Int, current: RequestLog, trial: RequestLog) -> Bool {
-  trial_minutes.is_trial_minute(minute, current.minutes(), trial.minutes())
+  trial_minutes.is_trial_minute(minute, minute_counts.of_log(current), minute_counts.of_log(trial))
 }
 
 // Keeps just the current release's requests in the trial's minutes.
@@ -117,7 +85,7 @@ pub fn RequestLog.in_minutes_of(take self, trial: RequestLog) -> RequestLog {
       == (old self).of_type(name).any(request => is_trial_minute(request.minute, old self, trial))
   }
 
-  minutes = trial_minutes.find(@minutes(), trial.minutes())
+  minutes = trial_minutes.find(minute_counts.of_log(self), minute_counts.of_log(trial))
   prove every name: Text {
     every request in @of_type(name) {
       minutes.has(request.minute) == is_trial_minute(request.minute, self, trial)

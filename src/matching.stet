@@ -2,6 +2,7 @@
 part proofs/matching
 
 import ./logs { RequestLog }
+import ./minute_counts
 import ./samples { Sample, SharedType }
 import ./traffic_share { ShareChange }
 
@@ -28,7 +29,8 @@ pub fn match_mix(current: RequestLog, trial: RequestLog, mix: Mix) -> Matched {
   claim result.trial_worth <= result.trial_minute_count
 
   types = shared_types(current, trial, mix)
-  (current_minutes, trial_minutes) = (minutes_of(current, types), minutes_of(trial, types))
+  (current_minutes, trial_minutes) =
+    (minute_counts.of_types(current, types), minute_counts.of_types(trial, types))
   minutes = traffic_share.minutes_of_either(current_minutes, trial_minutes)
   Matched {
     current: Sample(current, types, minutes),
@@ -83,15 +85,18 @@ fn find_type_change(current: RequestLog, trial: RequestLog, types: [SharedType])
 }
 
 fn change_in(request_type: SharedType, current: RequestLog, trial: RequestLog) -> ShareChange? {
-  spec before = minutes_of(current, [request_type])
-  spec after = minutes_of(trial, [request_type])
+  spec before = minute_counts.of_types(current, [request_type])
+  spec after = minute_counts.of_types(trial, [request_type])
   claim (result is not none) == traffic_share.has_changed(before, after)
   claim if result is some(change) {
     change.type_name == request_type.name and traffic_share.is_first_widest(change, before, after)
   }
 
   alone = [request_type]
-  change = try traffic_share.find_change(minutes_of(current, alone), minutes_of(trial, alone))
+  change = try traffic_share.find_change(
+    minute_counts.of_types(current, alone),
+    minute_counts.of_types(trial, alone),
+  )
   ShareChange { ..change, type_name: request_type.name }
 }
 
@@ -109,7 +114,10 @@ spec fn has_changed(
   types: [SharedType],
 ) -> Bool {
   100 * each.share >= types.sum(other => other.share)
-    and traffic_share.has_changed(minutes_of(current, [each]), minutes_of(trial, [each]))
+    and traffic_share.has_changed(
+      minute_counts.of_types(current, [each]),
+      minute_counts.of_types(trial, [each]),
+    )
 }
 
 // Whether `change` is that of the changed type with the most current requests, and then the first
@@ -127,8 +135,8 @@ pub spec fn is_foremost_change(
       and has_changed(named, current, trial, types)
       and traffic_share.is_first_widest(
         change,
-        minutes_of(current, [named]),
-        minutes_of(trial, [named]),
+        minute_counts.of_types(current, [named]),
+        minute_counts.of_types(trial, [named]),
       )
       and every other in types {
         if has_changed(other, current, trial, types) {
@@ -151,37 +159,6 @@ fn types_missing_from(log: RequestLog, other: RequestLog) -> List<Text> {
   claim result.is_empty() == every name, _ in other.by_type { log.by_type.has(name) }
 
   other.by_type.keys().filter(name => not log.by_type.has(name)).sorted()
-}
-
-// The minutes in which the log has requests of these types, and how many it has in each.
-pub fn minutes_of(log: RequestLog, types: [SharedType]) -> Map<Int, Int> {
-  claim every minute: Int {
-    result.has(minute)
-      == types.any(each => log.of_type(each.name).any(request => request.minute == minute))
-  }
-
-  claim every minute: Int { (result.get(minute) else 0) == count_in(minute, log, types) }
-  claim if types.is_empty() { result.is_empty() }
-
-  var minutes = Map<Int, Int>()
-  for at, request_type in types {
-    requests = log.by_type.get(request_type.name) else panic("both releases have a shared type")
-    for done, request in requests {
-      invariant every minute: Int {
-        (minutes.get(minute) else 0)
-          == count_in(minute, log, types[..at])
-            + requests[..done].count(each => each.minute == minute)
-      }
-
-      minutes.get_or_insert(request.minute, 0) += 1
-    }
-  }
-
-  minutes
-}
-
-spec fn count_in(minute: Int, log: RequestLog, types: [SharedType]) -> Int {
-  types.sum(each => log.of_type(each.name).count(request => request.minute == minute))
 }
 
 // How many equally busy minutes are as good as minutes with these counts of requests.

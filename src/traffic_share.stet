@@ -2,8 +2,7 @@
 // different times, and a busy or a quiet hour would pass for a difference between them.
 part proofs/traffic_share
 
-// A release's count of requests in each of its minutes.
-pub type Counts = Map<Int, Int>
+import ./minute_counts { Counts }
 
 // How many of its compared requests a release has had so far.
 pub data Part { so_far: Int, total: Size }

@@ -2,7 +2,7 @@
 // sliver misses many quiet minutes by chance, so a silence isn't always a pause.
 part proofs/trial_minutes
 
-import ./traffic_share { Counts }
+import ./minute_counts { Counts }
 
 // Returns those of the current log's minutes that are the trial's. It visits no empty minute, since
 // one stray date can make the span centuries long.
