@@ -6,6 +6,7 @@ import ./comparison { Comparison, Policy }
 import ./logs { RequestLog }
 import ./matching
 import ./percentiles { Percent, whole }
+import ./trial_minutes
 import ./verdict { Verdict }
 
 pub type MinorLimit = Percent where 0 <= it <= 100
@@ -110,7 +111,7 @@ fn judge_types(
   }
 
   // A minor type isn't named, and has under the limit of the current release's compared requests.
-  spec kept = current.in_minutes_of(trial)
+  spec kept = trial_minutes.keep(current, trial)
   spec all_compared =
     matching.shared_types(kept, trial, :current).sum(each => kept.of_type(each.name).size)
   claim every each in result { each.requests == kept.of_type(each.name).size }
@@ -121,7 +122,7 @@ fn judge_types(
   }
 
   // In the current release's mix, a type's share is its plain count of compared requests.
-  compared = matching.shared_types(current.in_minutes_of(trial), trial, :current)
+  compared = matching.shared_types(trial_minutes.keep(current, trial), trial, :current)
   total = compared.sum(each => Int(each.share))
   prove total == all_compared
   var types = compared.map(each => {
@@ -150,7 +151,7 @@ fn judge_types(
 // Whether both releases have this type in the trial's minutes.
 spec fn is_compared(name: Str, current: RequestLog, trial: RequestLog) -> Bool {
   trial.by_type.has(name)
-    and current.of_type(name).any(request => logs.is_trial_minute(request.minute, current, trial))
+    and current.of_type(name).any(request => trial_minutes.includes(request.minute, current, trial))
 }
 
 spec fn policy_for(name: Str, policy: Policy, type_policy: TypePolicy) -> Policy {

@@ -9,6 +9,7 @@ import ./percentiles { Percentile }
 import ./response { Response }
 import ./samples { Bounds, SharedType, is_count_beyond, is_percentile }
 import ./traffic_share { ShareChange }
+import ./trial_minutes
 import ./verdict { Point, Reading, Verdict, is_wholly_above, is_wholly_within }
 import ./weights { Positive }
 
@@ -62,7 +63,7 @@ pub fn compare(take current_log: RequestLog, trial_log: RequestLog, policy: Poli
   claim if result.verdict is not :keep_waiting { has_cover }
 
   // All the rest is about the current release's requests in the trial's minutes.
-  spec kept = (old current_log).in_minutes_of(trial_log)
+  spec kept = trial_minutes.keep(old current_log, trial_log)
   claim result.current.set_aside == result.current.requests - kept.requests()
   claim result.trial.set_aside == 0
 
@@ -162,7 +163,7 @@ pub fn compare(take current_log: RequestLog, trial_log: RequestLog, policy: Poli
 
   (requests, timeouts) = (current_log.request_count(), current_log.timeout_count())
   uncovered = trial_log.request_count() - trial_log.request_count_during(current_log)
-  kept_log = current_log.in_minutes_of(trial_log)
+  kept_log = trial_minutes.keep(current_log, trial_log)
   matched = matching.match_mix(kept_log, trial_log, policy.mix)
   current = Release {
     requests,

@@ -1,7 +1,6 @@
 // One release's requests, by type.
 import ./minute_counts
 import ./response { Response }
-import ./trial_minutes
 
 // `minute` counts from the start of 1970, in UTC.
 pub data Request { minute: Int, response: Response }
@@ -68,37 +67,8 @@ pub fn RequestLog.request_count_during(self, other: RequestLog) -> Int {
   @by_type.map((_, requests) => requests.count(request => minutes.has(request.minute))).sum()
 }
 
-// Whether this is one of the trial's minutes, going by the requests of every type.
-pub spec fn is_trial_minute(minute: Int, current: RequestLog, trial: RequestLog) -> Bool {
-  trial_minutes.is_trial_minute(minute, minute_counts.of_log(current), minute_counts.of_log(trial))
-}
-
-// Keeps just the current release's requests in the trial's minutes.
-pub fn RequestLog.in_minutes_of(take self, trial: RequestLog) -> RequestLog {
-  claim every name: Text {
-    result.of_type(name) == (old self).of_type(name)
-      .filter(request => is_trial_minute(request.minute, old self, trial))
-  }
-
-  claim every name: Text {
-    result.by_type.has(name)
-      == (old self).of_type(name).any(request => is_trial_minute(request.minute, old self, trial))
-  }
-
-  minutes = trial_minutes.find(minute_counts.of_log(self), minute_counts.of_log(trial))
-  prove every name: Text {
-    every request in @of_type(name) {
-      minutes.has(request.minute) == is_trial_minute(request.minute, self, trial)
-    }
-  } by {
-    // The search covers just the minutes with a request, but that's enough.
-    prove @has_minute(request.minute)
-  }
-
-  @during(minutes)
-}
-
-fn RequestLog.during(take self, minutes: Set<Int>) -> RequestLog {
+// The log that would have been read from just the rows in these minutes.
+pub fn RequestLog.only_minutes(take self, minutes: Set<Int>) -> RequestLog {
   claim every name: Text {
     result.of_type(name) == (old self).of_type(name).filter(request => minutes.has(request.minute))
   }

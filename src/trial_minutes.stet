@@ -2,13 +2,44 @@
 // sliver misses many quiet minutes by chance, so a silence isn't always a pause.
 part proofs/trial_minutes
 
+import ./logs { RequestLog }
 import ./minute_counts { Counts }
+
+// Returns the current release's requests in the trial's minutes. The others are set aside.
+pub fn keep(take current: RequestLog, trial: RequestLog) -> RequestLog {
+  claim every name: Text {
+    result.of_type(name)
+      == (old current).of_type(name).filter(request => includes(request.minute, old current, trial))
+  }
+
+  claim every name: Text {
+    result.by_type.has(name)
+      == (old current).of_type(name).any(request => includes(request.minute, old current, trial))
+  }
+
+  minutes = find(minute_counts.of_log(current), minute_counts.of_log(trial))
+  prove every name: Text {
+    every request in current.of_type(name) {
+      minutes.has(request.minute) == includes(request.minute, current, trial)
+    }
+  } by {
+    // The search covers just the minutes with a request, but that's enough.
+    prove current.has_minute(request.minute)
+  }
+
+  current.only_minutes(minutes)
+}
+
+// Whether this is one of the trial's minutes, going by the requests of every type.
+pub spec fn includes(minute: Int, current: RequestLog, trial: RequestLog) -> Bool {
+  is_running(minute, minute_counts.of_log(current), minute_counts.of_log(trial))
+}
 
 // Returns those of the current log's minutes that are the trial's. It visits no empty minute, since
 // one stray date can make the span centuries long.
-pub fn find(current: Counts, trial: Counts) -> Set<Int> {
+fn find(current: Counts, trial: Counts) -> Set<Int> {
   claim every minute: Int {
-    result.has(minute) == (current.has(minute) and is_trial_minute(minute, current, trial))
+    result.has(minute) == (current.has(minute) and is_running(minute, current, trial))
   }
 
   active = trial.keys().sorted()
@@ -26,7 +57,7 @@ pub fn find(current: Counts, trial: Counts) -> Set<Int> {
   for minute, _ in current {
     invariant every other: Int {
       minutes.has(other)
-        == (current.has(other) and not _rest.has(other) and is_trial_minute(other, current, trial))
+        == (current.has(other) and not _rest.has(other) and is_running(other, current, trial))
     }
 
     is_paused = not trial.has(minute)
@@ -70,7 +101,7 @@ fn silence_at(minute: Int, active: [Int]) -> Int {
   active.partition_point(earlier => earlier < minute)
 }
 
-pub spec fn is_trial_minute(minute: Int, current: Counts, trial: Counts) -> Bool {
+spec fn is_running(minute: Int, current: Counts, trial: Counts) -> Bool {
   opaque
 
   is_in_span(minute, trial) and not is_in_pause(minute, current, trial)
