@@ -2,6 +2,7 @@
 import time { Timestamp }
 import ./allowance { Allowance }
 import ./bands { Resampling, Spread }
+import ./cover { MissedCover }
 import ./logs { Request, RequestLog }
 import ./matching { Matched, Mix, is_worth }
 import ./minute_counts
@@ -40,7 +41,7 @@ pub data Release {
 pub data Comparison {
   current: Release,
   trial: Release,
-  uncovered: Int,  // the trial's requests in minutes in which the current log has none
+  missed_cover: MissedCover?,
   share_change: ShareChange?,
   has_enough_minutes: Bool,  // false if cover, share of traffic or worth rules out a verdict
   timing_out: List<Text>,    // the compared types whose timeouts prevent a pass
@@ -57,9 +58,9 @@ pub fn compare(take current_log: RequestLog, trial_log: RequestLog, policy: Poli
   claim result.trial.timeouts == trial_log.timeouts()
 
   // No pass or fail rests on a current log that misses the minutes of over 10% of the trial.
-  spec covered = trial_log.requests_during(old current_log)
-  spec has_cover = 100 * covered >= 90 * trial_log.requests()
-  claim result.uncovered == trial_log.requests() - covered
+  spec has_cover = cover.is_enough(old current_log, trial_log)
+  claim (result.missed_cover is none) == has_cover
+  claim if result.missed_cover is some(found) { cover.is_exact(found, old current_log, trial_log) }
   claim if result.verdict is not :keep_waiting { has_cover }
 
   // All the rest is about the current release's requests in the trial's minutes.
@@ -162,7 +163,7 @@ pub fn compare(take current_log: RequestLog, trial_log: RequestLog, policy: Poli
     == (has_enough_minutes and result.required_points.any(point => is_wholly_above(point)))
 
   (requests, timeouts) = (current_log.request_count(), current_log.timeout_count())
-  uncovered = trial_log.request_count() - trial_log.request_count_during(current_log)
+  missed_cover = cover.find_missed(current_log, trial_log)
   kept_log = trial_minutes.keep(current_log, trial_log)
   matched = matching.match_mix(kept_log, trial_log, policy.mix)
   current = Release {
@@ -196,14 +197,14 @@ pub fn compare(take current_log: RequestLog, trial_log: RequestLog, policy: Poli
   }
 
   required_points = policy.required.map(percentile => point_at(points, percentile))
-  is_enough = is_covered(trial.requests, uncovered)
+  is_enough = missed_cover is none
     and matched.share_change is none
     and min(current.worth, trial.worth) >= policy.min_minutes
   decision = verdict.decide(required_points, has_enough_minutes: is_enough, types_allow_pass)
   Comparison {
     current,
     trial,
-    uncovered,
+    missed_cover,
     share_change: matched.share_change,
     has_enough_minutes: is_enough,
     timing_out,
@@ -212,9 +213,6 @@ pub fn compare(take current_log: RequestLog, trial_log: RequestLog, policy: Poli
     verdict: decision,
   }
 }
-
-// The current log may miss the minutes of up to a tenth of the trial's requests.
-pub fn is_covered(trial_requests: Int, uncovered: Int) -> Bool { uncovered <= trial_requests / 10 }
 
 // A type that's rare in the mix can break altogether without moving any required percentile.
 fn types_timing_out(current: RequestLog, trial: RequestLog) -> List<Text> {

@@ -167,7 +167,8 @@ test "a type that can't be compared still gives its log a minute, and still need
     ]),
     traffic.policy,
   )
-  expect (result.current.set_aside, result.current.minutes, result.uncovered) == (0, 2, 1)
+  expect (result.current.set_aside, result.current.minutes) == (0, 2)
+  expect result.missed_cover == MissedCover { missed: 1, total: 4 }
 }
 
 test "a point's times and band match the model's" (

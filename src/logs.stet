@@ -1,5 +1,4 @@
 // One release's requests, by type.
-import ./minute_counts
 import ./response { Response }
 
 // `minute` counts from the start of 1970, in UTC.
@@ -54,17 +53,6 @@ pub fn RequestLog.timeout_count(self) -> Int {
 
 pub spec fn RequestLog.has_minute(self, minute: Int) -> Bool {
   any _, requests in @by_type { requests.any(request => request.minute == minute) }
-}
-
-pub spec fn RequestLog.requests_during(self, other: RequestLog) -> Int {
-  @by_type.values().sum(requests => requests.count(request => other.has_minute(request.minute)))
-}
-
-pub fn RequestLog.request_count_during(self, other: RequestLog) -> Int {
-  claim result == @requests_during(other)
-
-  minutes = minute_counts.of_log(other)
-  @by_type.map((_, requests) => requests.count(request => minutes.has(request.minute))).sum()
 }
 
 // The log that would have been read from just the rows in these minutes.

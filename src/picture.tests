@@ -1,5 +1,6 @@
 import time { Timestamp }
 import ./bands { Resampling }
+import ./cover { MissedCover }
 import ./logs { RequestLog }
 import ./percentiles
 import ./traffic { Batch, dealt, median_policy, naming, steady }
@@ -164,7 +165,7 @@ test "the reasons and totals are all there and fit, with billions of requests an
   policy = Policy { ..traffic.policy, required: percentiles.plotted([]), min_minutes: 100_000 }
   many = 99_999_999_999
   var result = comparison.compare(steady(10_000, 100), steady(10_000, 100), policy)
-  result.uncovered = many
+  result.missed_cover = MissedCover { missed: many, total: many }
   result.share_change = ShareChange {
     minute: 0,
     current: Part { so_far: many, total: many },

@@ -4,6 +4,7 @@ import time
 import unicode
 import ./by_type { Breakdown, Standing }
 import ./comparison { Comparison, Policy, Release }
+import ./cover { MissedCover }
 import ./percentiles { Percent }
 import ./response { Response, Shift }
 import ./traffic_share { Part, ShareChange }
@@ -127,12 +128,7 @@ pub fn reasons(result: Comparison, policy: Policy) -> List<Text> {
     sentences.push("Too few requests lie beyond {names}: each release needs {policy.min_beyond}.")
   }
 
-  judged = result.trial.requests - result.trial.before_cutoff
-  if not comparison.is_covered(judged, result.uncovered) {
-    (missed, all) = (result.uncovered.with_commas(), counted(judged, "request"))
-    sentences.push("The current log misses the minutes of {missed} of the trial's {all}.")
-  }
-
+  if result.missed_cover is some(found) { sentences.push(missed_cover_text(found)) }
   if result.share_change is some(change) { sentences.push(share_change_text(change)) }
 
   for (name, release) in [("current", result.current), ("trial", result.trial)] {
@@ -189,6 +185,11 @@ pub fn reasons_by_type(result: Breakdown, policy: Policy) -> List<Text> {
 
 fn types_with(result: Breakdown, standing: Standing) -> List<Text> {
   result.types.filter(each => each.standing() == standing).map(each => each.name)
+}
+
+fn missed_cover_text(found: MissedCover) -> Text {
+  (missed, total) = (found.missed.with_commas(), counted(found.total, "request"))
+  "The current log misses the minutes of {missed} of the trial's {total}."
 }
 
 fn share_change_text(change: ShareChange) -> Text {
