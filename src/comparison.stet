@@ -91,7 +91,7 @@ pub fn compare(take current_log: RequestLog, trial_log: RequestLog, policy: Poli
 
   // There's no pass or fail if the trial's share changed, overall or for a type with 1% of the mix.
   spec has_changed_overall = traffic_share.has_changed(current_counts, trial_counts)
-  spec is_steady = not has_changed_overall and matching.is_mix_steady(kept, trial_log, types)
+  spec is_steady = not has_changed_overall and traffic_share.is_mix_steady(kept, trial_log, types)
   claim if result.verdict is not :keep_waiting { is_steady }
   claim (result.share_change is none) == is_steady
   claim if result.share_change is some(change) {
@@ -99,7 +99,7 @@ pub fn compare(take current_log: RequestLog, trial_log: RequestLog, policy: Poli
       change.type_name is none
         and traffic_share.is_first_widest(change, current_counts, trial_counts)
     } else {
-      matching.is_foremost_change(change, kept, trial_log, types)
+      traffic_share.is_foremost_change(change, kept, trial_log, types)
     }
   }
 

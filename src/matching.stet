@@ -41,7 +41,7 @@ pub fn match_mix(current: RequestLog, trial: RequestLog, mix: Mix) -> Matched {
     current_worth: worth_of(current_minutes.values()),
     trial_worth: worth_of(trial_minutes.values()),
     share_change: traffic_share.find_change(current_minutes, trial_minutes)
-      else find_type_change(current, trial, types),
+      else traffic_share.find_type_change(current, trial, types),
     only_in_current: types_missing_from(trial, current),
     only_in_trial: types_missing_from(current, trial),
   }
@@ -67,88 +67,6 @@ pub fn shared_types(current: RequestLog, trial: RequestLog, mix: Mix) -> List<Sh
       },
     }
   })
-}
-
-// A type's share can change while the total stays steady, and then its requests were sent at
-// different times in the two releases, however they're weighted.
-fn find_type_change(current: RequestLog, trial: RequestLog, types: [SharedType]) -> ShareChange? {
-  claim (result is none) == is_mix_steady(current, trial, types)
-  claim if result is some(change) { is_foremost_change(change, current, trial, types) }
-
-  all_shares = types.sum(each => Int(each.share))
-  changed = types.filter(each => {
-    100 * each.share >= all_shares and change_in(each, current, trial) is not none
-  })
-
-  named = try changed.min_by(each => (-current.request_count_of(each.name), each.name[..]))
-  change_in(named, current, trial)
-}
-
-fn change_in(request_type: SharedType, current: RequestLog, trial: RequestLog) -> ShareChange? {
-  spec before = minute_counts.of_types(current, [request_type])
-  spec after = minute_counts.of_types(trial, [request_type])
-  claim (result is not none) == traffic_share.has_changed(before, after)
-  claim if result is some(change) {
-    change.type_name == request_type.name and traffic_share.is_first_widest(change, before, after)
-  }
-
-  alone = [request_type]
-  change = try traffic_share.find_change(
-    minute_counts.of_types(current, alone),
-    minute_counts.of_types(trial, alone),
-  )
-  ShareChange { ..change, type_name: request_type.name }
-}
-
-pub spec fn is_mix_steady(current: RequestLog, trial: RequestLog, types: [SharedType]) -> Bool {
-  opaque
-
-  every each in types { not has_changed(each, current, trial, types) }
-}
-
-// Whether this type is at least 1% of the mix, and its share changed.
-spec fn has_changed(
-  each: SharedType,
-  current: RequestLog,
-  trial: RequestLog,
-  types: [SharedType],
-) -> Bool {
-  100 * each.share >= types.sum(other => other.share)
-    and traffic_share.has_changed(
-      minute_counts.of_types(current, [each]),
-      minute_counts.of_types(trial, [each]),
-    )
-}
-
-// Whether `change` is that of the changed type with the most current requests, and then the first
-// by name.
-pub spec fn is_foremost_change(
-  change: ShareChange,
-  current: RequestLog,
-  trial: RequestLog,
-  types: [SharedType],
-) -> Bool {
-  opaque
-
-  any named in types {
-    change.type_name == named.name
-      and has_changed(named, current, trial, types)
-      and traffic_share.is_first_widest(
-        change,
-        minute_counts.of_types(current, [named]),
-        minute_counts.of_types(trial, [named]),
-      )
-      and every other in types {
-        if has_changed(other, current, trial, types) {
-          not outranks(other.name, named.name, current)
-        }
-      }
-  }
-}
-
-spec fn outranks(one: Str, other: Str, current: RequestLog) -> Bool {
-  lead = current.of_type(one).size - current.of_type(other).size
-  lead > 0 or (lead == 0 and one < other)
 }
 
 fn types_missing_from(log: RequestLog, other: RequestLog) -> List<Text> {

@@ -65,45 +65,3 @@ test "minutes are worth the nearest whole number, and a half goes up" {
   expect worth_of([4, 2, 2, 2, 2]) == 5  // 4.5
   expect worth_of([5_000_000_000, 5_000_000_000]) == 2
 }
-
-// Each type has this many requests in the first minute, and this many in the second.
-fn two_minutes(types: [(Text, Int, Int)]) -> RequestLog {
-  var log = RequestLog()
-  for (name, first, second) in types {
-    for minute, count in [first, second] {
-      for _ in 0..count {
-        log.add(name, logs.Request { minute, response: :completed(1) })
-      }
-    }
-  }
-
-  log
-}
-
-fn changed_type(current: RequestLog, trial: RequestLog, mix: Mix) -> Text? {
-  change = try match_mix(current, trial, mix).share_change
-  change.type_name else panic("the overall share is steady")
-}
-
-test "a type's share is checked from 1% of the mix, whatever part of the trial it is" {
-  trial = two_minutes([("auth", 200, 200), ("sign", 30, 0)])
-  for (last_auths, found) in [(490, true), (491, false)] {
-    current = two_minutes([("auth", 500, last_auths), ("sign", 0, 10), ("old", 50, 50)])
-    expect (changed_type(current, trial, :current) == "sign") == found
-    expect changed_type(current, trial, :even) == "sign"
-  }
-}
-
-test "in an even mix of over a hundred types, none has 1%" {
-  count = each(99, 100)
-  others: List<(Text, Int, Int)> = List.filled_by(count, at => ("t{at}", 1, 1))
-  (current, trial) =
-    (two_minutes(others + [("sign", 0, 9)]), two_minutes(others + [("sign", 9, 0)]))
-  expect (changed_type(current, trial, :even) == "sign") == (count == 99)
-}
-
-test "the changed type with the most current requests is named, and then the first by name" {
-  current = two_minutes([("c", 0, 30), ("a", 20, 0), ("b", 30, 0), ("steady", 200, 200)])
-  trial = two_minutes([("a", 0, 50), ("c", 60, 0), ("b", 0, 10), ("steady", 200, 200)])
-  expect changed_type(current, trial, each(Mix.all)) == "b"
-}

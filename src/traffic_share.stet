@@ -1,8 +1,11 @@
-// Whether the trial's share of traffic changed. If it did, the releases had their requests at
-// different times, and a busy or a quiet hour would pass for a difference between them.
+// Whether the trial's share of traffic changed, overall or for one type. If it did, the releases
+// had their requests at different times, and a busy or a quiet hour would pass for a difference
+// between them.
 part proofs/traffic_share
 
+import ./logs { RequestLog }
 import ./minute_counts { Counts }
+import ./samples { SharedType }
 
 // How many of its compared requests a release has had so far.
 pub data Part { so_far: Int, total: Size }
@@ -54,6 +57,39 @@ pub fn find_change(current: Counts, trial: Counts) -> ShareChange? {
 
   proof widest_gap_decides(widest_gap, current, trial)
   if exceeds_limits(widest_gap, current_part.total, trial_part.total) { widest } else { none }
+}
+
+// A type's share can change while the total stays steady, and then its requests were sent at
+// different times in the two releases, however they're weighted.
+pub fn find_type_change(
+  current: RequestLog,
+  trial: RequestLog,
+  types: [SharedType],
+) -> ShareChange? {
+  claim (result is none) == is_mix_steady(current, trial, types)
+  claim if result is some(change) { is_foremost_change(change, current, trial, types) }
+
+  all_shares = types.sum(each => Int(each.share))
+  changed = types.filter(each => {
+    100 * each.share >= all_shares and change_in(each, current, trial) is not none
+  })
+
+  named = try changed.min_by(each => (-current.request_count_of(each.name), each.name[..]))
+  change_in(named, current, trial)
+}
+
+fn change_in(request_type: SharedType, current: RequestLog, trial: RequestLog) -> ShareChange? {
+  spec before = minute_counts.of_types(current, [request_type])
+  spec after = minute_counts.of_types(trial, [request_type])
+  claim (result is not none) == has_changed(before, after)
+  claim if result is some(change) {
+    change.type_name == request_type.name and is_first_widest(change, before, after)
+  }
+
+  alone = [request_type]
+  change =
+    try find_change(minute_counts.of_types(current, alone), minute_counts.of_types(trial, alone))
+  ShareChange { ..change, type_name: request_type.name }
 }
 
 pub fn minutes_of_either(current: Counts, trial: Counts) -> List<Int> {
@@ -126,4 +162,52 @@ spec fn gap_at(minute: Int, current: Counts, trial: Counts) -> Int {
 spec fn is_too_wide(gap: Int, current_total: Int, trial_total: Int) -> Bool {
   scale = current_total * trial_total
   10 * gap > scale and gap * gap * min(current_total, trial_total) > 4 * scale * scale
+}
+
+pub spec fn is_mix_steady(current: RequestLog, trial: RequestLog, types: [SharedType]) -> Bool {
+  opaque
+
+  every each in types { not has_type_changed(each, current, trial, types) }
+}
+
+// Whether this type is at least 1% of the mix, and its share changed.
+spec fn has_type_changed(
+  each: SharedType,
+  current: RequestLog,
+  trial: RequestLog,
+  types: [SharedType],
+) -> Bool {
+  100 * each.share >= types.sum(other => other.share)
+    and has_changed(minute_counts.of_types(current, [each]), minute_counts.of_types(trial, [each]))
+}
+
+// Whether `change` is that of the changed type with the most current requests, and then the first
+// by name.
+pub spec fn is_foremost_change(
+  change: ShareChange,
+  current: RequestLog,
+  trial: RequestLog,
+  types: [SharedType],
+) -> Bool {
+  opaque
+
+  any named in types {
+    change.type_name == named.name
+      and has_type_changed(named, current, trial, types)
+      and is_first_widest(
+        change,
+        minute_counts.of_types(current, [named]),
+        minute_counts.of_types(trial, [named]),
+      )
+      and every other in types {
+        if has_type_changed(other, current, trial, types) {
+          not outranks(other.name, named.name, current)
+        }
+      }
+  }
+}
+
+spec fn outranks(one: Str, other: Str, current: RequestLog) -> Bool {
+  lead = current.of_type(one).size - current.of_type(other).size
+  lead > 0 or (lead == 0 and one < other)
 }
