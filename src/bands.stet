@@ -78,8 +78,8 @@ fn one_resample(
   allowed: Allowance,
 ) -> Resample {
   spec drawn = draw_minutes(matched.minute_count, seed, index)
-  spec before = matched.current.percentiles(drawn, wanted)
-  spec after = matched.trial.percentiles(drawn, wanted)
+  spec before = matched.current.sample.percentiles(drawn, wanted)
+  spec after = matched.trial.sample.percentiles(drawn, wanted)
   claim result.is_over.size == wanted.size
   claim every at, is_over in result.is_over {
     is_over
@@ -88,8 +88,8 @@ fn one_resample(
 
   // Both releases get the same minutes, so that trouble which hit them both cancels out.
   draws = draw_minutes(matched.minute_count, seed, index)
-  current = matched.current.percentiles(draws, wanted)
-  trial = matched.trial.percentiles(draws, wanted)
+  current = matched.current.sample.percentiles(draws, wanted)
+  trial = matched.trial.sample.percentiles(draws, wanted)
   Resample {
     shifts: List.filled_by(wanted.size, at => possible_shifts(current[at], trial[at])),
     is_over: List.filled_by(wanted.size, at => {

@@ -4,8 +4,9 @@ import ./allowance { Allowance }
 import ./bands { Resampling, Spread }
 import ./cover { MissedCover }
 import ./logs { Request, RequestLog }
-import ./matching { Matched, Mix, is_worth }
+import ./matching { Matched, Mix, Side }
 import ./minute_counts
+import ./minute_worth { is_worth }
 import ./percentiles { Percentile }
 import ./response { Response }
 import ./samples { Bounds, SharedType, is_count_beyond, is_percentile }
@@ -36,6 +37,17 @@ pub data Release {
   minutes: Int,    // those with a compared request
   worth: Int,      // what those minutes are worth, which is less if the requests are bunched
   unmatched_types: List<Text>,
+}
+
+fn Release.new(requests: Int, timeouts: Int, set_aside: Int, side: Side) -> Release {
+  Release {
+    requests,
+    timeouts,
+    set_aside,
+    minutes: side.counts.size,
+    worth: minute_worth.worth_of(side.counts.values()),
+    unmatched_types: side.unmatched_types,
+  }
 }
 
 pub data Comparison {
@@ -76,6 +88,8 @@ pub fn compare(take current_log: RequestLog, trial_log: RequestLog, policy: Poli
   claim result.trial.minutes == trial_counts.size
   claim is_worth(result.current.worth, current_counts.values())
   claim is_worth(result.trial.worth, trial_counts.values())
+  claim result.current.worth <= result.current.minutes
+  claim result.trial.worth <= result.trial.minutes
   claim every point in result.points {
     is_count_beyond(point.current_beyond, kept, types, point.percentile)
       and is_count_beyond(point.trial_beyond, trial_log, types, point.percentile)
@@ -166,23 +180,11 @@ pub fn compare(take current_log: RequestLog, trial_log: RequestLog, policy: Poli
   missed_cover = cover.find_missed(current_log, trial_log)
   kept_log = trial_minutes.keep(current_log, trial_log)
   matched = matching.match_mix(kept_log, trial_log, policy.mix)
-  current = Release {
-    requests,
-    timeouts,
-    set_aside: requests - kept_log.request_count(),
-    minutes: matched.current_minute_count,
-    worth: matched.current_worth,
-    unmatched_types: matched.only_in_current,
-  }
-
-  trial = Release {
-    requests: trial_log.request_count(),
-    timeouts: trial_log.timeout_count(),
-    set_aside: 0,
-    minutes: matched.trial_minute_count,
-    worth: matched.trial_worth,
-    unmatched_types: matched.only_in_trial,
-  }
+  current =
+    Release(requests, timeouts, set_aside: requests - kept_log.request_count(), matched.current)
+  trial = Release(trial_log.request_count(), trial_log.timeout_count(), set_aside: 0, matched.trial)
+  share_change = traffic_share.find_change(matched.current.counts, matched.trial.counts)
+    else traffic_share.find_type_change(kept_log, trial_log, matched.types)
 
   has_same_types = current.unmatched_types.is_empty() and trial.unmatched_types.is_empty()
   timing_out = types_timing_out(kept_log, trial_log)
@@ -198,14 +200,14 @@ pub fn compare(take current_log: RequestLog, trial_log: RequestLog, policy: Poli
 
   required_points = policy.required.map(percentile => point_at(points, percentile))
   is_enough = missed_cover is none
-    and matched.share_change is none
+    and share_change is none
     and min(current.worth, trial.worth) >= policy.min_minutes
   decision = verdict.decide(required_points, has_enough_minutes: is_enough, types_allow_pass)
   Comparison {
     current,
     trial,
     missed_cover,
-    share_change: matched.share_change,
+    share_change,
     has_enough_minutes: is_enough,
     timing_out,
     points,
@@ -297,17 +299,17 @@ fn point_at(points: [Point], percentile: Percentile) -> Point {
 
 fn measure(matched: Matched, policy: Policy) -> List<Point> {
   claim every point in result {
-    point.current_beyond == matched.current.count_beyond(point.percentile)
-      and point.trial_beyond == matched.trial.count_beyond(point.percentile)
+    point.current_beyond == matched.current.sample.count_beyond(point.percentile)
+      and point.trial_beyond == matched.trial.sample.count_beyond(point.percentile)
   }
 
   claim every log: RequestLog, types: [SharedType] {
     every point in result {
       if not types.is_empty() and point.reading is some(reading) {
-        (if matched.current.is_of(log, types) {
+        (if matched.current.sample.is_of(log, types) {
           is_percentile(reading.current, log, types, point.percentile)
         })
-          and if matched.trial.is_of(log, types) {
+          and if matched.trial.sample.is_of(log, types) {
             is_percentile(reading.trial, log, types, point.percentile)
           }
       }
@@ -328,14 +330,14 @@ fn measure(matched: Matched, policy: Policy) -> List<Point> {
 
   wanted = percentiles.plotted(policy.required)
   once = List.filled(matched.minute_count, u32(1))
-  current = matched.current.percentiles(once, wanted)
-  trial = matched.trial.percentiles(once, wanted)
+  current = matched.current.sample.percentiles(once, wanted)
+  trial = matched.trial.sample.percentiles(once, wanted)
   resampled = bands.resample(matched, wanted, policy.resampling, policy.allowance)
 
   var points = List<Point>()
   for at, percentile in wanted {
-    current_beyond = matched.current.count_beyond(percentile)
-    trial_beyond = matched.trial.count_beyond(percentile)
+    current_beyond = matched.current.sample.count_beyond(percentile)
+    trial_beyond = matched.trial.sample.count_beyond(percentile)
     var point = Point { percentile, current_beyond, trial_beyond, reading: none }
     if min(current_beyond, trial_beyond) >= policy.min_beyond {
       // Taking each minute once misses no type, so a percentile's two bounds are the same.

@@ -16,7 +16,7 @@ test "a resample's percentiles match the model's" (
   matched = match_mix(log_of(current), log_of(trial), mix)
   expect matched.minute_count == minutes.size
 
-  for (sample, rows) in [(matched.current, current), (matched.trial, trial)] {
+  for (sample, rows) in [(matched.current.sample, current), (matched.trial.sample, trial)] {
     resample = model.resampled(rows, drawn)
     for at, bounds in sample.percentiles(draws, wanted) {
       expect bounds.fastest == response_of(model.percentile_of(resample, shares, wanted[at], 0))
@@ -29,7 +29,8 @@ test "more of one type, at the same speeds, moves no percentile" (rows: List<Row
   extra = rows.filter(row => row.kind is :sign)
   matched = match_mix(log_of(rows), log_of(rows + extra + extra), mix)
   once = List.filled(matched.minute_count, u32(1))
-  expect matched.trial.percentiles(once, wanted) == matched.current.percentiles(once, wanted)
+  expect matched.trial.sample.percentiles(once, wanted)
+    == matched.current.sample.percentiles(once, wanted)
 }
 
 test "the requests that are counted beyond a percentile are really there" (
@@ -39,9 +40,9 @@ test "the requests that are counted beyond a percentile are really there" (
 ) {
   matched = match_mix(log_of(current), log_of(trial), mix)
   once = List.filled(matched.minute_count, u32(1))
-  for at, bounds in matched.trial.percentiles(once, wanted) {
+  for at, bounds in matched.trial.sample.percentiles(once, wanted) {
     at_or_beyond = trial.count(row => response_of(row.micros).rank() >= bounds.slowest.rank())
-    expect matched.trial.count_beyond(wanted[at]) <= max(at_or_beyond - 1, 0)
+    expect matched.trial.sample.count_beyond(wanted[at]) <= max(at_or_beyond - 1, 0)
   }
 }
 
@@ -52,16 +53,7 @@ test "a type that only one release has is named, and its minutes aren't counted"
     log_of([both, Row { minute: 3, kind: :log_in, micros: none }]),
     :current,
   )
-  expect matched.only_in_current == ["status"]
-  expect matched.only_in_trial == ["log_in"]
-  expect (matched.current_minute_count, matched.trial_minute_count) == (2, 1)
-}
-
-test "minutes are worth the nearest whole number, and a half goes up" {
-  expect worth_of([]) == 0
-  expect worth_of([7, 7, 7]) == 3
-  expect worth_of([4, 1]) == 1           // 1.47
-  expect worth_of([3, 1]) == 2           // 1.6
-  expect worth_of([4, 2, 2, 2, 2]) == 5  // 4.5
-  expect worth_of([5_000_000_000, 5_000_000_000]) == 2
+  expect matched.current.unmatched_types == ["status"]
+  expect matched.trial.unmatched_types == ["log_in"]
+  expect (matched.current.counts.size, matched.trial.counts.size) == (2, 1)
 }

@@ -58,3 +58,16 @@ fn add_requests(edit counts: Counts, requests: [Request]) {
 
   for request in requests { counts.get_or_insert(request.minute, 0) += 1 }
 }
+
+pub fn minutes_of_either(current: Counts, trial: Counts) -> List<Int> {
+  claim lists_minutes(result, current) and lists_minutes(result, trial)
+
+  Set.of(current.keys() + trial.keys()).keys().sorted()
+}
+
+// Whether `minutes` is in order with no repeats, and has all the release's minutes.
+pub spec fn lists_minutes(minutes: [Int], counts: Counts) -> Bool {
+  (every later in 0..minutes.size {
+    every earlier in 0..later { minutes[earlier] < minutes[later] }
+  }) and every minute, _ in counts { minutes.has(minute) }
+}

@@ -4,7 +4,7 @@
 part proofs/traffic_share
 
 import ./logs { RequestLog }
-import ./minute_counts { Counts }
+import ./minute_counts { Counts, lists_minutes, minutes_of_either }
 import ./samples { SharedType }
 
 // How many of its compared requests a release has had so far.
@@ -90,12 +90,6 @@ fn change_in(request_type: SharedType, current: RequestLog, trial: RequestLog) -
   change =
     try find_change(minute_counts.of_types(current, alone), minute_counts.of_types(trial, alone))
   ShareChange { ..change, type_name: request_type.name }
-}
-
-pub fn minutes_of_either(current: Counts, trial: Counts) -> List<Int> {
-  claim lists_minutes(result, current) and lists_minutes(result, trial)
-
-  Set.of(current.keys() + trial.keys()).keys().sorted()
 }
 
 // The difference between two parts. It's multiplied by both totals, which makes it a whole number.

@@ -1,4 +1,6 @@
-import ./matching { Mix, match_mix }
+import ./comparison { Policy }
+import ./matching { Mix }
+import ./traffic
 
 fn two_minutes(first: Int, second: Int) -> Counts { Map.of_pairs([(1, second), (0, first)]) }
 
@@ -37,7 +39,7 @@ fn two_minute_log(types: [(Text, Int, Int)]) -> RequestLog {
 }
 
 fn changed_type(current: RequestLog, trial: RequestLog, mix: Mix) -> Text? {
-  change = try match_mix(current, trial, mix).share_change
+  change = try comparison.compare(current, trial, Policy { ..traffic.policy, mix }).share_change
   change.type_name else panic("the overall share is steady")
 }
 

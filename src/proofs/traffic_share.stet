@@ -1,13 +1,6 @@
 // Why it's enough to look at the minutes in which a release has requests.
 part of traffic_share
 
-// Whether `minutes` is in order with no repeats, and has all the release's minutes.
-spec fn lists_minutes(minutes: [Int], counts: Counts) -> Bool {
-  (every later in 0..minutes.size {
-    every earlier in 0..later { minutes[earlier] < minutes[later] }
-  }) and every minute, _ in counts { minutes.has(minute) }
-}
-
 // Whether a minute comes before all that remain, once `done` of them are done.
 spec fn is_behind(minute: Int, minutes: [Int], done: Int) -> Bool {
   next = minutes.get(done) else return true

@@ -1,5 +1,5 @@
 // Why minutes are never worth more than their plain count.
-part of matching
+part of minute_worth
 
 proof fn even_is_worth_most(counts: [Int]) {
   claim counts.sum() * counts.sum() <= counts.size * counts.sum(count => count * count)
