@@ -58,7 +58,7 @@ pub fn judge(
   }
 
   claim (result.verdict is :failed)
-    == (result.overall.has_enough_minutes
+    == (result.overall.logs_allow_verdict
       and (result.overall.verdict is :failed
         or result.types.any(each => each.alone.verdict is :failed)))
   claim (result.verdict is :passed)
@@ -160,7 +160,7 @@ spec fn policy_for(name: Str, policy: Policy, type_policy: TypePolicy) -> Policy
 }
 
 fn decide(overall: Comparison, types: [JudgedType], missing: [Text]) -> Verdict {
-  if not overall.has_enough_minutes { return :keep_waiting }
+  if not overall.logs_allow_verdict { return :keep_waiting }
   if overall.verdict is :failed or types.any(each => each.standing() is :failed) { return :failed }
   is_waiting =
     types.any(each => each.standing() is :awaited or each.is_timing_out()) or not missing.is_empty()

@@ -6,7 +6,7 @@ import ./cover { MissedCover }
 import ./logs { Request, RequestLog }
 import ./matching { Matched, Mix, Side }
 import ./minute_counts
-import ./minute_worth { is_worth }
+import ./minute_worth { Shortage, is_worth }
 import ./percentiles { Percentile }
 import ./response { Response }
 import ./samples { Bounds, SharedType, is_count_beyond, is_percentile }
@@ -36,16 +36,26 @@ pub data Release {
   set_aside: Int,  // the other requests outside the trial's minutes
   minutes: Int,    // those with a compared request
   worth: Int,      // what those minutes are worth, which is less if the requests are bunched
+  shortage: Shortage?,
   unmatched_types: List<Text>,
 }
 
-fn Release.new(requests: Int, timeouts: Int, set_aside: Int, side: Side) -> Release {
+fn Release.new(
+  side: Side,
+  requests: Int,
+  timeouts: Int,
+  set_aside: Int,
+  policy: Policy,
+) -> Release {
+  minutes = side.counts.size
+  worth = minute_worth.worth_of(side.counts.values())
   Release {
     requests,
     timeouts,
     set_aside,
-    minutes: side.counts.size,
-    worth: minute_worth.worth_of(side.counts.values()),
+    minutes,
+    worth,
+    shortage: minute_worth.find_shortage(minutes, worth, policy.min_minutes),
     unmatched_types: side.unmatched_types,
   }
 }
@@ -55,7 +65,7 @@ pub data Comparison {
   trial: Release,
   missed_cover: MissedCover?,
   share_change: ShareChange?,
-  has_enough_minutes: Bool,  // false if cover, share of traffic or worth rules out a verdict
+  logs_allow_verdict: Bool,  // there's no missed cover, change of share or shortage
   timing_out: List<Text>,    // the compared types whose timeouts prevent a pass
   points: List<Point>,
   required_points: List<Point>,
@@ -163,32 +173,38 @@ pub fn compare(take current_log: RequestLog, trial_log: RequestLog, policy: Poli
   }
 
   // The table has the required points of the plot, and they settle the verdict whenever they can.
-  spec has_enough_minutes =
+  spec logs_allow_verdict =
     has_cover and is_steady and min(result.current.worth, result.trial.worth) >= policy.min_minutes
-  claim result.has_enough_minutes == has_enough_minutes
+  claim result.logs_allow_verdict == logs_allow_verdict
   claim result.required_points.map(point => point.percentile) == policy.required
   claim every point in result.required_points { result.points.has(point) }
   claim (result.verdict is :passed)
-    == (has_enough_minutes
+    == (logs_allow_verdict
       and have_same_types(kept, trial_log)
       and result.timing_out.is_empty()
       and result.required_points.all(point => is_wholly_within(point)))
   claim (result.verdict is :failed)
-    == (has_enough_minutes and result.required_points.any(point => is_wholly_above(point)))
+    == (logs_allow_verdict and result.required_points.any(point => is_wholly_above(point)))
 
   (requests, timeouts) = (current_log.request_count(), current_log.timeout_count())
   missed_cover = cover.find_missed(current_log, trial_log)
   kept_log = trial_minutes.keep(current_log, trial_log)
   matched = matching.match_mix(kept_log, trial_log, policy.mix)
-  current =
-    Release(requests, timeouts, set_aside: requests - kept_log.request_count(), matched.current)
-  trial = Release(trial_log.request_count(), trial_log.timeout_count(), set_aside: 0, matched.trial)
+  set_aside = requests - kept_log.request_count()
+  current = Release(matched.current, requests, timeouts, set_aside, policy)
+  trial = Release(matched.trial, trial_log.request_count(), trial_log.timeout_count(), 0, policy)
+
   share_change = traffic_share.find_change(matched.current.counts, matched.trial.counts)
     else traffic_share.find_type_change(kept_log, trial_log, matched.types)
+  logs_allow_verdict = missed_cover is none
+    and share_change is none
+    and current.shortage is none
+    and trial.shortage is none
 
   has_same_types = current.unmatched_types.is_empty() and trial.unmatched_types.is_empty()
   timing_out = types_timing_out(kept_log, trial_log)
   types_allow_pass = has_same_types and timing_out.is_empty()
+
   points = measure(matched, policy)
   prove every point in points {
     is_count_beyond(point.current_beyond, kept, types, point.percentile)
@@ -199,16 +215,13 @@ pub fn compare(take current_log: RequestLog, trial_log: RequestLog, policy: Poli
   }
 
   required_points = policy.required.map(percentile => point_at(points, percentile))
-  is_enough = missed_cover is none
-    and share_change is none
-    and min(current.worth, trial.worth) >= policy.min_minutes
-  decision = verdict.decide(required_points, has_enough_minutes: is_enough, types_allow_pass)
+  decision = verdict.decide(required_points, logs_allow_verdict, types_allow_pass)
   Comparison {
     current,
     trial,
     missed_cover,
     share_change,
-    has_enough_minutes: is_enough,
+    logs_allow_verdict,
     timing_out,
     points,
     required_points,

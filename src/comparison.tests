@@ -82,6 +82,7 @@ test "a type that one release lacks prevents a pass but not a fail, and its time
     set_aside: 0,
     minutes: 10,
     worth: 10,
+    shortage: none,
     unmatched_types: ["unknown"],
   }
 

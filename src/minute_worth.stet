@@ -2,6 +2,14 @@
 // if most of the requests are bunched in a few.
 part proofs/minute_worth
 
+// Why a release's minutes aren't worth enough for a verdict.
+pub type Shortage = too_few_minutes | bunched
+
+pub fn find_shortage(minutes: Int, worth: Int, needed: Int) -> Shortage? {
+  if minutes < needed { return :too_few_minutes }
+  if worth < needed { :bunched } else { none }
+}
+
 // How many equally busy minutes are as good as minutes with these counts of requests.
 pub fn worth_of(counts: [Int]) -> Int {
   claim is_worth(result, counts)

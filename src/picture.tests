@@ -178,6 +178,7 @@ test "the reasons and totals are all there and fit, with billions of requests an
     set_aside: many,
     minutes: 999_999,
     worth: 99_999,
+    shortage: :bunched,
     unmatched_types: [],
   }
 

@@ -41,16 +41,13 @@ pub fn Point.finding(self) -> Finding {
   if exceeds(reading.band.low, reading.allowed) { :too_slow } else { :unclear }
 }
 
-// Minutes are enough if the current log covers the trial's, the trial's share of traffic is steady
-// over them, and each release's are worth the minimum. The types allow a pass if both releases have
-// the same ones, and none is timing out.
-pub fn decide(required: [Point], has_enough_minutes: Bool, types_allow_pass: Bool) -> Verdict {
+pub fn decide(required: [Point], logs_allow_verdict: Bool, types_allow_pass: Bool) -> Verdict {
   claim (result is :passed)
-    == (has_enough_minutes and types_allow_pass and required.all(point => is_wholly_within(point)))
+    == (logs_allow_verdict and types_allow_pass and required.all(point => is_wholly_within(point)))
   claim (result is :failed)
-    == (has_enough_minutes and required.any(point => is_wholly_above(point)))
+    == (logs_allow_verdict and required.any(point => is_wholly_above(point)))
 
-  if not has_enough_minutes { return :keep_waiting }
+  if not logs_allow_verdict { return :keep_waiting }
   if required.any(point => point.finding() is :too_slow) { return :failed }
   is_all_within = required.all(point => point.finding() is :within_allowance)
   if is_all_within and types_allow_pass { :passed } else { :keep_waiting }

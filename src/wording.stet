@@ -132,19 +132,7 @@ pub fn reasons(result: Comparison, policy: Policy) -> List<Text> {
   if result.share_change is some(change) { sentences.push(share_change_text(change)) }
 
   for (name, release) in [("current", result.current), ("trial", result.trial)] {
-    if release.minutes < policy.min_minutes {
-      minutes = counted(release.minutes, "minute")
-      sentences.push(
-        "The {name} release has {minutes} to resample, and needs {policy.min_minutes}."
-      )
-    } else if release.worth < policy.min_minutes {
-      worth = counted(release.worth, "minute")
-      sentences.push(
-        "The {name} release's requests are bunched: "
-          + "they're worth {worth}, and it needs {policy.min_minutes}."
-      )
-    }
-
+    if shortage_text(name, release, policy.min_minutes) is some(text) { sentences.push(text) }
     if not release.unmatched_types.is_empty() {
       types = type_list(release.unmatched_types)
       sentences.push("Only the {name} release has {types}, which can't be compared.")
@@ -201,6 +189,15 @@ fn share_change_text(change: ShareChange) -> Text {
 
 fn whole_percent(part: Part) -> Int {
   part.so_far.mul_div(100, part.total, :half_up) else panic("a change of share takes requests")
+}
+
+fn shortage_text(name: Str, release: Release, needed: Int) -> Text? {
+  (minutes, worth) = (counted(release.minutes, "minute"), counted(release.worth, "minute"))
+  match try release.shortage {
+    :too_few_minutes => "The {name} release has {minutes} to resample, and needs {needed}."
+    :bunched =>
+      "The {name} release's requests are bunched: they're worth {worth}, and it needs {needed}."
+  }
 }
 
 fn has_crossing_band(point: Point) -> Bool {
