@@ -1,5 +1,4 @@
 // Compares two releases, from their requests to the verdict.
-import time { Timestamp }
 import ./allowance { Allowance }
 import ./bands { Resampling, Spread }
 import ./cover { MissedCover }
@@ -24,7 +23,6 @@ pub data Policy {
   min_beyond: Positive,
   min_minutes: Positive,
   resampling: Resampling,
-  since: Timestamp? = none,  // the cutoff, at which the logs are split as they're read
 }
 
 // `requests` and `timeouts` are plain counts of the whole log. A request is compared if it isn't

@@ -79,7 +79,6 @@ fn policy_from(options: Options) -> Policy {
       count: options.resamples,
       confidence: options.confidence,
     },
-    since: cutoff_from(options),
   }
 }
 
@@ -129,6 +128,7 @@ fn read_log(file: cli.File, since: Timestamp?) -> SplitLog {
 
 fn run(options: Options) -> Verdict {
   policy = policy_from(options)
+  since = cutoff_from(options)
   type_policy = type_policy_from(options)
 
   // A release that's compared with itself would pass, whatever the real trial did.
@@ -144,14 +144,18 @@ fn run(options: Options) -> Verdict {
     }
   }
 
-  current = read_log(options.current, policy.since)
-  trial = read_log(options.trial, policy.since)
+  current = read_log(options.current, since)
+  trial = read_log(options.trial, since)
   (outcome, svg, summary) = if type_policy is some(rules) {
     result = cutoff.judge_by_type(current, trial, policy, rules)
-    (result.verdict, picture.draw_by_type(result, policy), wording.summary_by_type(result, policy))
+    (
+      result.verdict,
+      picture.draw_by_type(result, policy, since),
+      wording.summary_by_type(result, policy, since),
+    )
   } else {
     result = cutoff.compare(current, trial, policy)
-    (result.verdict, picture.draw(result, policy), wording.summary(result, policy))
+    (result.verdict, picture.draw(result, policy, since), wording.summary(result, policy, since))
   }
 
   io.save_or_print(options.out?.path(), add => add(svg))

@@ -1,5 +1,6 @@
 // The whole SVG: the verdict, the chart, and the figures behind them.
 import markup
+import time { Timestamp }
 import unicode/wrapping
 import ./allowance { Allowance }
 import ./by_type { Breakdown, JudgedType }
@@ -18,21 +19,22 @@ const line_height = 20.0
 // Each section measures y from its own top.
 data Section { shapes: List<Html>, height: F64 }
 
-pub fn draw(result: Comparison, policy: Policy) -> Text {
-  page(result.verdict, wording.reasons(result, policy), comparison_sections(result, policy))
+// `since` is the cutoff, if the logs were split at one.
+pub fn draw(result: Comparison, policy: Policy, since: Timestamp? = none) -> Text {
+  page(result.verdict, wording.reasons(result, policy), comparison_sections(result, policy, since))
 }
 
-pub fn draw_by_type(result: Breakdown, policy: Policy) -> Text {
-  sections = comparison_sections(result.overall, policy) + type_sections(result.types)
+pub fn draw_by_type(result: Breakdown, policy: Policy, since: Timestamp? = none) -> Text {
+  sections = comparison_sections(result.overall, policy, since) + type_sections(result.types)
   page(result.verdict, wording.reasons_by_type(result, policy), sections)
 }
 
-fn comparison_sections(result: Comparison, policy: Policy) -> List<Section> {
+fn comparison_sections(result: Comparison, policy: Policy, since: Timestamp?) -> List<Section> {
   [
     Section { shapes: chart.draw(result, policy), height: chart.height },
     legend(policy),
     figures(result.required_points),
-    footnotes(result, policy),
+    footnotes(result, policy, since),
   ]
 }
 
@@ -122,7 +124,7 @@ fn figures(points: [Point]) -> Section {
 // This many fit, even with billions of requests.
 const totals_per_line = 4
 
-fn footnotes(result: Comparison, policy: Policy) -> Section {
+fn footnotes(result: Comparison, policy: Policy, since: Timestamp?) -> Section {
   mix = match policy.mix {
     :current => "the current release's mix of requests"
     :even => "an even share for each type of request"
@@ -141,7 +143,7 @@ fn footnotes(result: Comparison, policy: Policy) -> Section {
     }
   }
 
-  if policy.since is some(cutoff) {
+  if since is some(cutoff) {
     shapes.push(svg.label("strong", left, y, wording.judged_since(cutoff)))
     y += line_height
   }

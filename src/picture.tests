@@ -1,4 +1,3 @@
-import time { Timestamp }
 import ./bands { Resampling }
 import ./cover { MissedCover }
 import ./logs { RequestLog }
@@ -381,9 +380,9 @@ test "an odd name is kept in its place without --by-type too" {
 }
 
 test "the cutoff is shown once, below the totals, which wrap so that billions of requests fit" {
-  policy = Policy { ..median_policy, since: Timestamp.parse("2027-01-08T11:30:00.123456789+02:00") }
+  since = Timestamp.parse("2027-01-08T11:30:00.123456789+02:00")
   (many, shown) = (99_999_999_999, "99,999,999,999")
-  var result = by_type.judge(steady(20, 100), steady(20, 100), policy, naming([]))
+  var result = by_type.judge(steady(20, 100), steady(20, 100), median_policy, naming([]))
   result.overall.trial = comparison.Release {
     ..result.overall.trial,
     requests: many,
@@ -393,7 +392,8 @@ test "the cutoff is shown once, below the totals, which wrap so that billions of
   }
 
   result.overall.current = comparison.Release { ..result.overall.trial, set_aside: many }
-  picture = each(draw(result.overall, policy), draw_by_type(result, policy))
+  picture =
+    each(draw(result.overall, median_policy, since), draw_by_type(result, median_policy, since))
   totals = "{shown} requests, {shown} timeouts, 999,999 minutes compared, "
     + "{shown} requests before the cutoff"
   expect lines_of(groups_in(picture)[4]).first_items(4) == [

@@ -1,6 +1,6 @@
 // The words and figures that the picture and the terminal's summary share.
 import printf
-import time
+import time { Timestamp }
 import unicode
 import ./by_type { Breakdown, Standing }
 import ./comparison { Comparison, Policy, Release }
@@ -103,7 +103,7 @@ pub fn total_parts(release: Release) -> List<Text> {
   parts
 }
 
-pub fn judged_since(cutoff: time.Timestamp) -> Text { "Judged since {cutoff}." }
+pub fn judged_since(cutoff: Timestamp) -> Text { "Judged since {cutoff}." }
 
 // A sentence for each thing that stands in the way of a pass, or one to say that nothing does.
 pub fn reasons(result: Comparison, policy: Policy) -> List<Text> {
@@ -181,7 +181,7 @@ fn missed_cover_text(found: MissedCover) -> Text {
 }
 
 fn share_change_text(change: ShareChange) -> Text {
-  end = time.Timestamp.of(Moment.from_seconds(60 * (change.minute + 1)))
+  end = Timestamp.of(Moment.from_seconds(60 * (change.minute + 1)))
   subject = change.type_name.map(name => quoted(name)) else "traffic"
   "The trial's share of {subject} changed: before {end}, it had {whole_percent(change.trial)}% "
     + "of its requests, and the current release {whole_percent(change.current)}%."
@@ -222,20 +222,21 @@ pub fn quoted(name: Str) -> Text {
   "\"{unicode.truncate(printf.replace_control_chars(name), 40)}\""
 }
 
-pub fn summary(result: Comparison, policy: Policy) -> Text {
-  summary_of(result.verdict, reasons(result, policy), result, policy)
+// `since` is the cutoff, if the logs were split at one.
+pub fn summary(result: Comparison, policy: Policy, since: Timestamp? = none) -> Text {
+  summary_of(result.verdict, reasons(result, policy), result, since)
 }
 
-pub fn summary_by_type(result: Breakdown, policy: Policy) -> Text {
-  var text = summary_of(result.verdict, reasons_by_type(result, policy), result.overall, policy)
+pub fn summary_by_type(result: Breakdown, policy: Policy, since: Timestamp? = none) -> Text {
+  var text = summary_of(result.verdict, reasons_by_type(result, policy), result.overall, since)
   for each in result.types {
-    text.add("\n\nType {quoted(each.name)}: {summary(each.alone, each.policy)}")
+    text.add("\n\nType {quoted(each.name)}: {summary(each.alone, each.policy, since)}")
   }
 
   text
 }
 
-fn summary_of(outcome: Verdict, sentences: [Text], result: Comparison, policy: Policy) -> Text {
+fn summary_of(outcome: Verdict, sentences: [Text], result: Comparison, since: Timestamp?) -> Text {
   rows = [column_titles] + result.required_points.map(table_row)
   figures = unicode.format_table(rows, [:left, :right, :right, :right, :right, :right, :right])
   var text = """
@@ -246,6 +247,6 @@ fn summary_of(outcome: Verdict, sentences: [Text], result: Comparison, policy: P
     current: {totals(result.current)}
     trial:   {totals(result.trial)}
     """
-  if policy.since is some(cutoff) { text.add("\n{judged_since(cutoff)}") }
+  if since is some(cutoff) { text.add("\n{judged_since(cutoff)}") }
   text
 }

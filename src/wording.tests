@@ -122,14 +122,15 @@ test "a type's name can't add a line to its summary" {
 }
 
 test "the summary counts the earlier requests apart, and ends with the cutoff in UTC" {
-  policy = Policy { ..median_policy, since: time.Timestamp.parse("1970-01-01T02:00:00.000+02:00") }
+  since = Timestamp.parse("1970-01-01T02:00:00.000+02:00")
   current = SplitLog {
     earlier: steady(7, 1),
     judged: dealt([Batch { count: 24, ms: 1 }], minutes: 12),
   }
 
   trial = SplitLog { earlier: steady(1, none), judged: steady(20, 1) }
-  expect summary(cutoff.compare(current, trial, policy), policy).lines().last_items(3) == [
+  result = cutoff.compare(current, trial, median_policy)
+  expect summary(result, median_policy, since).lines().last_items(3) == [
     "current: 31 requests, 0 timeouts, 10 minutes compared, 7 requests before the cutoff, "
       + "4 requests outside the trial's minutes",
     "trial:   21 requests, 1 timeout, 10 minutes compared, 1 request before the cutoff",
