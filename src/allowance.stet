@@ -1,8 +1,6 @@
 // How much slower the trial may be.
 import ./percentiles { Percent, whole }
-import ./response { Micros, Response }
-
-type Milliseconds = Decimal(3)
+import ./response { Micros, Milliseconds, Response }
 
 // The limit keeps this percentage of any response within an Int.
 pub type Slowdown = Percent where 0 <= it <= 100_000

@@ -5,7 +5,7 @@ import unicode/wrapping
 import ./allowance { Allowance }
 import ./by_type { Breakdown, JudgedType }
 import ./chart
-import ./comparison { Comparison, Policy }
+import ./comparison { Comparison, Policy, Release }
 import ./fitting
 import ./svg
 import ./verdict { Point, Verdict }
@@ -124,6 +124,13 @@ fn figures(points: [Point]) -> Section {
 // This many fit, even with billions of requests.
 const totals_per_line = 4
 
+// A line that the next one continues ends with a comma.
+fn wrapped_totals(release: Release) -> List<Text> {
+  var lines = wording.total_parts(release).chunks(totals_per_line).map(parts => parts.join(", "))
+  for at in 0..lines.size - 1 { lines[at].add(",") }
+  lines
+}
+
 fn footnotes(result: Comparison, policy: Policy, since: Timestamp?) -> Section {
   mix = match policy.mix {
     :current => "the current release's mix of requests"
@@ -136,8 +143,7 @@ fn footnotes(result: Comparison, policy: Policy, since: Timestamp?) -> Section {
   var shapes = List<Html>(), y = 14.0
   for (name, release) in [("Current", result.current), ("Trial", result.trial)] {
     shapes.push(svg.label("strong", left, y, name))
-    lines = wording.total_parts(release).chunks(totals_per_line).map(parts => parts.join(", "))
-    for line in lines.join(",\n").lines() {
+    for line in wrapped_totals(release) {
       shapes.push(svg.label("totals", left + 64.0, y, line))
       y += line_height
     }

@@ -6,6 +6,9 @@ pub const max_micros = 1_000_000_000_000_000
 pub type Micros = Int where 0 <= it <= max_micros
 pub type Response = completed(Micros) | timeout
 
+// A time as people write it. Its units are microseconds.
+pub type Milliseconds = Decimal(3)
+
 // Reads the word "timeout", or a number of milliseconds, which is rounded to a microsecond.
 pub fn parse(text: Str) -> Response? {
   // A timeout is never refused or given a time, and no time is taken for a timeout.

@@ -6,7 +6,7 @@ import ./by_type { Breakdown, Standing }
 import ./comparison { Comparison, Policy, Release }
 import ./cover { MissedCover }
 import ./percentiles { Percent }
-import ./response { Response, Shift }
+import ./response { Milliseconds, Response, Shift }
 import ./traffic_share { Part, ShareChange }
 import ./verdict { Finding, Point, Verdict }
 
@@ -26,8 +26,6 @@ table finding_text(finding: Finding) -> Str {
 pub fn percent_text(percent: Percent) -> Text { percent.text().without_trailing_zeros() }
 
 pub fn percentile_name(percentile: Percent) -> Text { "p{percent_text(percentile)}" }
-
-type Milliseconds = Decimal(3)
 
 // From 10 ms up, this rounds to a tenth.
 pub fn milliseconds(micros: Int) -> Text {
