@@ -4,7 +4,7 @@ import ./bands { Resampling, Spread }
 import ./cover { MissedCover }
 import ./logs { Request, RequestLog }
 import ./matching { Matched, Mix, Side }
-import ./minute_counts
+import ./minute_counts { Counts }
 import ./minute_worth { Shortage, is_worth }
 import ./percentiles { Percentile }
 import ./response { Response }
@@ -71,50 +71,40 @@ pub data Comparison {
 }
 
 pub fn compare(take current_log: RequestLog, trial_log: RequestLog, policy: Policy) -> Comparison {
-  // Each release's totals are of its own whole log, even the requests that aren't compared.
-  claim result.current.requests == (old current_log).requests()
-  claim result.current.timeouts == (old current_log).timeouts()
-  claim result.trial.requests == trial_log.requests()
-  claim result.trial.timeouts == trial_log.timeouts()
-
-  // No pass or fail rests on a current log that misses the minutes of over 10% of the trial.
-  spec has_cover = cover.is_enough(old current_log, trial_log)
-  claim (result.missed_cover is none) == has_cover
-  claim if result.missed_cover is some(found) { cover.is_exact(found, old current_log, trial_log) }
-  claim if result.verdict is not :keep_waiting { has_cover }
-
-  // All the rest is about the current release's requests in the trial's minutes.
+  // Only the totals and the cover take account of the requests that aren't kept.
   spec kept = trial_minutes.keep(old current_log, trial_log)
-  claim result.current.set_aside == result.current.requests - kept.requests()
-  claim result.trial.set_aside == 0
-
-  // Each release's counts come from its own log, and both are weighted to the same mix.
   spec types = matching.shared_types(kept, trial_log, policy.mix)
   spec current_counts = minute_counts.of_types(kept, types)
   spec trial_counts = minute_counts.of_types(trial_log, types)
-  claim result.current.minutes == current_counts.size
-  claim result.trial.minutes == trial_counts.size
-  claim is_worth(result.current.worth, current_counts.values())
-  claim is_worth(result.trial.worth, trial_counts.values())
-  claim result.current.worth <= result.current.minutes
-  claim result.trial.worth <= result.trial.minutes
-  claim every point in result.points {
-    is_count_beyond(point.current_beyond, kept, types, point.percentile)
-      and is_count_beyond(point.trial_beyond, trial_log, types, point.percentile)
-  }
-
-  // So do the times that are compared.
-  claim every point in result.points {
-    if point.reading is some(reading) {
-      is_percentile(reading.current, kept, types, point.percentile)
-        and is_percentile(reading.trial, trial_log, types, point.percentile)
-    }
-  }
-
-  // There's no pass or fail if the trial's share changed, overall or for a type with 1% of the mix.
+  spec has_cover = cover.is_enough(old current_log, trial_log)
   spec has_changed_overall = traffic_share.has_changed(current_counts, trial_counts)
   spec is_steady = not has_changed_overall and traffic_share.is_mix_steady(kept, trial_log, types)
-  claim if result.verdict is not :keep_waiting { is_steady }
+
+  // The verdict follows the rules exactly, and is fair to the trial and to its users.
+  claim result.logs_allow_verdict
+    == (has_cover
+      and is_steady
+      and min(result.current.worth, result.trial.worth) >= policy.min_minutes)
+  claim (result.verdict is :passed)
+    == (result.logs_allow_verdict
+      and have_same_types(kept, trial_log)
+      and result.timing_out.is_empty()
+      and result.required_points.all(point => is_wholly_within(point)))
+  claim (result.verdict is :failed)
+    == (result.logs_allow_verdict and result.required_points.any(point => is_wholly_above(point)))
+  claim if result.verdict is :passed { deserves_pass(result.points, policy) }
+  claim if result.verdict is :failed { deserves_fail(result.points, policy) }
+  claim if result.verdict is not :keep_waiting {
+    result.current.minutes >= policy.min_minutes and result.trial.minutes >= policy.min_minutes
+  }
+
+  claim every name: Text {
+    if is_timing_out(name, kept, trial_log) { result.verdict is not :passed }
+  }
+
+  // Whatever holds back a verdict, or just a pass, is reported with the right facts.
+  claim (result.missed_cover is none) == has_cover
+  claim if result.missed_cover is some(found) { cover.is_exact(found, old current_log, trial_log) }
   claim (result.share_change is none) == is_steady
   claim if result.share_change is some(change) {
     if has_changed_overall {
@@ -125,64 +115,26 @@ pub fn compare(take current_log: RequestLog, trial_log: RequestLog, policy: Poli
     }
   }
 
-  // A percentile is drawn exactly when both releases have enough requests beyond it.
-  claim every point in result.points { is_drawn_if_supported(point, policy) }
-  claim every point in result.points { is_judged_by(point, policy.allowance) }
-  claim every point in result.points { has_shift_in_band(point) }
-  claim have_own_resamples(result.points, matching.match_mix(kept, trial_log, policy.mix), policy)
-
-  claim if result.verdict is :passed {
-    every percentile in policy.required {
-      any point in result.points {
-        point.percentile == percentile
-          and is_wholly_within(point)
-          and does_no_harm(point, policy.allowance)
-      }
-    }
-  }
-
-  claim if result.verdict is :failed {
-    any point in result.points {
-      policy.required.has(point.percentile)
-        and is_wholly_above(point)
-        and not does_no_harm(point, policy.allowance)
-    }
-  }
-
-  claim if result.verdict is not :keep_waiting {
-    result.current.minutes >= policy.min_minutes and result.trial.minutes >= policy.min_minutes
-  }
-
-  // A type that only one release has is named, and prevents a pass.
-  claim every name: Text {
-    result.current.unmatched_types.has(name)
-        == (kept.by_type.has(name) and not trial_log.by_type.has(name))
-      and result.trial.unmatched_types.has(name)
-        == (trial_log.by_type.has(name) and not kept.by_type.has(name))
-  }
-
-  // A type that mostly times out in just the trial is named too, and prevents a pass.
+  claim result.current.names_unmatched(kept, other: trial_log)
+  claim result.trial.names_unmatched(trial_log, other: kept)
   claim every name: Text {
     result.timing_out.has(name) == is_timing_out(name, kept, trial_log)
   }
 
-  claim every name: Text {
-    if is_timing_out(name, kept, trial_log) { result.verdict is not :passed }
-  }
+  // Each release's figures come from its own log.
+  claim result.current.has_totals(old current_log, kept)
+  claim result.trial.has_totals(trial_log, kept: trial_log)
+  claim result.current.has_minutes(current_counts) and result.trial.has_minutes(trial_counts)
 
-  // The table has the required points of the plot, and they settle the verdict whenever they can.
-  spec logs_allow_verdict =
-    has_cover and is_steady and min(result.current.worth, result.trial.worth) >= policy.min_minutes
-  claim result.logs_allow_verdict == logs_allow_verdict
+  // So do the plot's points, with both weighted to the same mix. The table has the required ones.
+  claim every point in result.points { has_counts_beyond(point, kept, trial_log, types) }
+  claim every point in result.points { has_times(point, kept, trial_log, types) }
+  claim every point in result.points { is_drawn_if_supported(point, policy) }
+  claim every point in result.points { is_judged_by(point, policy.allowance) }
+  claim every point in result.points { has_shift_in_band(point) }
+  claim have_own_resamples(result.points, matching.match_mix(kept, trial_log, policy.mix), policy)
   claim result.required_points.map(point => point.percentile) == policy.required
   claim every point in result.required_points { result.points.has(point) }
-  claim (result.verdict is :passed)
-    == (logs_allow_verdict
-      and have_same_types(kept, trial_log)
-      and result.timing_out.is_empty()
-      and result.required_points.all(point => is_wholly_within(point)))
-  claim (result.verdict is :failed)
-    == (logs_allow_verdict and result.required_points.any(point => is_wholly_above(point)))
 
   (requests, timeouts) = (current_log.request_count(), current_log.timeout_count())
   missed_cover = cover.find_missed(current_log, trial_log)
@@ -194,6 +146,7 @@ pub fn compare(take current_log: RequestLog, trial_log: RequestLog, policy: Poli
 
   share_change = traffic_share.find_change(matched.current.counts, matched.trial.counts)
     else traffic_share.find_type_change(kept_log, trial_log, matched.types)
+  prove (share_change is none) == is_steady
   logs_allow_verdict = missed_cover is none
     and share_change is none
     and current.shortage is none
@@ -263,6 +216,63 @@ spec fn have_same_types(current: RequestLog, trial: RequestLog) -> Bool {
     and every name, _ in trial.by_type { current.by_type.has(name) }
 }
 
+spec fn deserves_pass(points: [Point], policy: Policy) -> Bool {
+  every percentile in policy.required {
+    any point in points {
+      point.percentile == percentile
+        and is_wholly_within(point)
+        and does_no_harm(point, policy.allowance)
+    }
+  }
+}
+
+spec fn deserves_fail(points: [Point], policy: Policy) -> Bool {
+  any point in points {
+    policy.required.has(point.percentile)
+      and is_wholly_above(point)
+      and not does_no_harm(point, policy.allowance)
+  }
+}
+
+spec fn Release.names_unmatched(self, own: RequestLog, other: RequestLog) -> Bool {
+  every name: Text {
+    @unmatched_types.has(name) == (own.by_type.has(name) and not other.by_type.has(name))
+  }
+}
+
+// The totals are of the whole log, even the requests that aren't compared.
+spec fn Release.has_totals(self, whole: RequestLog, kept: RequestLog) -> Bool {
+  @requests == whole.requests()
+    and @timeouts == whole.timeouts()
+    and @set_aside == whole.requests() - kept.requests()
+}
+
+spec fn Release.has_minutes(self, counts: Counts) -> Bool {
+  @minutes == counts.size and is_worth(@worth, counts.values()) and @worth <= @minutes
+}
+
+spec fn has_counts_beyond(
+  point: Point,
+  current: RequestLog,
+  trial: RequestLog,
+  types: [SharedType],
+) -> Bool {
+  is_count_beyond(point.current_beyond, current, types, point.percentile)
+    and is_count_beyond(point.trial_beyond, trial, types, point.percentile)
+}
+
+spec fn has_times(
+  point: Point,
+  current: RequestLog,
+  trial: RequestLog,
+  types: [SharedType],
+) -> Bool {
+  reading = point.reading else return true
+  is_percentile(reading.current, current, types, point.percentile)
+    and is_percentile(reading.trial, trial, types, point.percentile)
+}
+
+// A percentile is drawn exactly when both releases have enough requests beyond it.
 spec fn is_drawn_if_supported(point: Point, policy: Policy) -> Bool {
   (point.reading is not none)
     == (point.current_beyond >= policy.min_beyond and point.trial_beyond >= policy.min_beyond)

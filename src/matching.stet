@@ -24,6 +24,9 @@ pub fn match_mix(current: RequestLog, trial: RequestLog, mix: Mix) -> Matched {
   spec compared = shared_types(current, trial, mix)
   claim result.current.sample.is_of(current, compared)
     and result.trial.sample.is_of(trial, compared)
+  claim result.types == compared
+  claim identical(result.current.counts, minute_counts.of_types(current, compared))
+  claim identical(result.trial.counts, minute_counts.of_types(trial, compared))
 
   types = shared_types(current, trial, mix)
   current_counts = minute_counts.of_types(current, types)

@@ -75,6 +75,12 @@ pub fn find_type_change(
   })
 
   named = try changed.min_by(each => (-current.request_count_of(each.name), each.name[..]))
+  prove types.has(named) and has_type_changed(named, current, trial, types)
+  prove every other in types {
+    if has_type_changed(other, current, trial, types) { changed.has(other) }
+  }
+
+  prove every other in changed { not outranks(other.name, named.name, current) }
   change_in(named, current, trial)
 }
 
