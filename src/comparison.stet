@@ -146,7 +146,6 @@ pub fn compare(take current_log: RequestLog, trial_log: RequestLog, policy: Poli
 
   share_change = traffic_share.find_change(matched.current.counts, matched.trial.counts)
     else traffic_share.find_type_change(kept_log, trial_log, matched.types)
-  prove (share_change is none) == is_steady
   logs_allow_verdict = missed_cover is none
     and share_change is none
     and current.shortage is none

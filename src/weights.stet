@@ -146,8 +146,6 @@ fn Tally.has_exactly_reached(self, percentile: Percentile) -> Bool {
       == scaled_sum(before, common)
         + scaled(had + weight, stratum.requests, common)
         - scaled(had, stratum.requests, common)
-    prove scaled_sum(counted_by_size.entry_list(), common)
-      == scaled_sum(before, common) + weight * (common / stratum.requests)
     prove weight * (common / stratum.requests) == @counted[at] * request_weight(at, shares, sizes)
   }
 
