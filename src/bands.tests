@@ -1,5 +1,6 @@
-import ./logs
+import ./logs { RequestLog }
 import ./model { Row, log_of }
+import ./traffic { burst, dealt }
 
 fn bands_at(matched: Matched, wanted: [Percentile], resampling: Resampling) -> List<Band> {
   resample(matched, wanted, resampling, :relative(10)).map(spread => spread.band)
@@ -19,23 +20,18 @@ test "a band matches the model's, which copies out whole minutes" (
     == [Band { low: model.as_shift(low), high: model.as_shift(high) }]
 }
 
-// Twenty minutes of fifty requests, which take 1 µs in a good minute and 9 µs in a bad one.
-fn log_with_bad_minutes(bad_minutes: Int) -> logs.RequestLog {
-  var log = logs.RequestLog()
-  for number in 0..1000 {
-    minute = number % 20
-    micros = if minute < bad_minutes { 9 } else { 1 }
-    log.add("sign", logs.Request { minute, response: :completed(micros) })
-  }
-
-  log
+// Twenty minutes of fifty requests, which take 1 ms in a good minute and 9 ms in a bad one.
+fn log_with_bad_minutes(bad_minutes: Int) -> RequestLog {
+  dealt(
+    List.filled_by(20, minute => burst(minute, 50, ms: if minute < bad_minutes { 9 } else { 1 }))
+  )
 }
 
 const usual = Resampling { seed: 1, count: 1000, confidence: 95 }
 
 test "two bad minutes widen the band, as a hundred independent requests wouldn't" {
   matched = matching.match_mix(log_with_bad_minutes(0), log_with_bad_minutes(2), :current)
-  expect bands_at(matched, [82], usual) == [Band { low: :by(0), high: :by(8) }]
+  expect bands_at(matched, [82], usual) == [Band { low: :by(0), high: :by(8000) }]
 }
 
 test "minutes that were bad for both releases cancel out" {

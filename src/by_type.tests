@@ -2,7 +2,7 @@ import random
 import ./bands { Resampling }
 import ./matching { Mix }
 import ./model { Kind, Row, Time, log_of }
-import ./traffic { Batch, dealt, median_policy, naming }
+import ./traffic { Batch, burst, deal, dealt, median_policy, naming }
 
 const usual = naming([])
 
@@ -47,8 +47,7 @@ test "types are ordered by their standing, then by their requests, and then by n
 
 test "a named type is missing unless both releases have it in the trial's minutes" {
   both = Batch { count: 20, ms: 1 }
-  var current = dealt([both, Batch { ..both, name: "old" }])
-  current.add("late", logs.Request { minute: 10, response: :timeout })
+  current = dealt([both, Batch { ..both, name: "old" }, burst(10, count: 1, ms: none, "late")])
   trial = dealt([both, Batch { ..both, name: "new" }, Batch { ..both, name: "late" }])
   result = judge(current, trial, median_policy, naming(["sign", "old", "Sign", "new", "late"]))
   expect result.types.map(each => each.name) == ["sign"]
@@ -78,7 +77,7 @@ test "a type's own allowance applies just where it's judged alone" {
 
 test "a type that only one release has prevents a pass, however rare it is, but not a fail" {
   var trial = with_status(40)
-  trial.add("new", logs.Request { minute: 0, response: :completed(1) })
+  deal(edit trial, burst(0, count: 1, ms: 1, "new"))
   expect judge(with_status(40), trial, median_policy, usual).verdict == :keep_waiting
   expect judge(trial, with_status(40), median_policy, usual).verdict == :keep_waiting
   expect judge(with_status(10), trial, median_policy, usual).verdict == :failed
@@ -86,11 +85,9 @@ test "a type that only one release has prevents a pass, however rare it is, but 
 
 test "a type can't fail a trial whose overall cover or worth rules out a verdict" {
   var uncovered = with_status(80), bunched = with_status(40), slow_bunched = with_status(80)
-  for _ in 0..200 {
-    uncovered.add("new", logs.Request { minute: 10, response: :completed(1) })
-    bunched.add("sign", logs.Request { minute: 0, response: :completed(1) })
-    slow_bunched.add("sign", logs.Request { minute: 0, response: :completed(1) })
-  }
+  deal(edit uncovered, burst(10, count: 200, ms: 1, "new"))
+  deal(edit bunched, burst(0, count: 200, ms: 1))
+  deal(edit slow_bunched, burst(0, count: 200, ms: 1))
 
   for (current, trial) in [(with_status(40), uncovered), (bunched, slow_bunched)] {
     result = judge(current, trial, median_policy, usual)
@@ -170,7 +167,8 @@ test "each compared type gets what a run on just its rows does, and the model's 
   }
 }
 
-// The ticket's rules, one after another, from separate runs on each kind's rows.
+// The rules for a verdict with --by-type, one after another, from separate runs on each kind's
+// rows.
 fn Case.deserved_verdict(self) -> Verdict {
   kept = model.in_trial_minutes(@current, @trial)
   shares = model.shares_of(kept, @trial, is_even: false)
@@ -228,9 +226,8 @@ test "a type that's judged alone has its own span and pauses" {
   // The trial pauses in minutes 4 and 5, but was due too few revokes there to show it.
   var trial = RequestLog()
   for minute in [0, 1, 2, 3, 6, 7, 8, 9] {
-    request = logs.Request { minute, response: :completed(1) }
-    for _ in 0..30 { trial.add("sign", request) }
-    if minute > 0 { trial.add("revoke", request) }
+    deal(edit trial, burst(minute, count: 30, ms: 1))
+    if minute > 0 { deal(edit trial, burst(minute, count: 1, ms: 1, "revoke")) }
   }
 
   current = dealt([Batch { count: 300, ms: 1 }, Batch { name: "revoke", count: 10, ms: 1 }])
@@ -242,10 +239,8 @@ test "a type that's judged alone has its own span and pauses" {
 
 test "one type's change of share keeps the trial waiting, though it's minor and another fails" {
   var current = with_status(40), trial = with_status(80)
-  for _ in 0..5 {
-    current.add("revoke", logs.Request { minute: 0, response: :completed(1) })
-    trial.add("revoke", logs.Request { minute: 9, response: :completed(1) })
-  }
+  deal(edit current, burst(0, count: 5, ms: 1, "revoke"))
+  deal(edit trial, burst(9, count: 5, ms: 1, "revoke"))
 
   result = judge(current, trial, median_policy, usual)
   expect result.types.map(each => each.standing()) == [:failed, :passed, :too_rare]

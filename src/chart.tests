@@ -1,7 +1,7 @@
 import ./bands { Resampling }
 import ./logs { RequestLog }
 import ./model { Row, log_of }
-import ./traffic { Batch, dealt, steady }
+import ./traffic { Batch, burst, dealt, steady }
 
 fn chart_of(trial: RequestLog, policy: Policy = traffic.policy) -> List<Html> {
   draw(comparison.compare(steady(10_000, 100), trial, policy), policy)
@@ -48,11 +48,10 @@ test "the band is drawn on the side of the allowance that the verdict says" {
 
 test "a band that's unclear is drawn across the allowance" {
   // Three of the ten minutes are slow.
-  var trial = dealt([Batch { count: 700, ms: 100 }], minutes: 7)
-  for number in 0..300 {
-    trial.add("sign", logs.Request { minute: 7 + number % 3, response: :completed(200_000) })
-  }
-
+  trial = dealt([
+    Batch { count: 700, ms: 100, minutes: 7 },
+    Batch { count: 300, ms: 200, from: 7, minutes: 3 },
+  ])
   shapes = chart_of(trial, Policy { ..traffic.policy, required: [70] })
   line = spots_in(shapes, "allowance")[0].y
   band = spots_in(shapes, "band")
@@ -119,12 +118,7 @@ test "the curve, the band and the allowance can be read off the axes" {
 }
 
 test "the curve and its dot are at the observed shift, inside a wide band" {
-  var trial = RequestLog()
-  for number in 0..1000 {
-    minute = number % 10
-    trial.add("sign", logs.Request { minute, response: :completed(110_000 + minute * 10_000) })
-  }
-
+  trial = dealt(List.filled_by(10, minute => burst(minute, count: 100, ms: 110 + 10 * minute)))
   shapes = chart_of(trial, Policy { ..traffic.policy, required: [50], allowance: :fixed(50_000) })
   median = spots_in(shapes, "shift")[49]
   band = spots_in(shapes, "band")
@@ -135,12 +129,7 @@ test "the curve and its dot are at the observed shift, inside a wide band" {
 
 // A renewal is 3% of the mix, and comes in only one minute, so many resamples miss it.
 fn with_renewals(ms: Int) -> RequestLog {
-  var log = steady(970, 100)
-  for _ in 0..30 {
-    log.add("renew", logs.Request { minute: 0, response: :completed(ms * 1000) })
-  }
-
-  log
+  dealt([Batch { count: 970, ms: 100 }, burst(0, count: 30, ms, "renew")])
 }
 
 test "a large shift stays on the scale, though its band has no bound" {

@@ -1,7 +1,7 @@
 import random
 import ./bands { Band }
 import ./model { Kind, Minute, Row, Time, log_of }
-import ./traffic { Batch, dealt, steady }
+import ./traffic { Batch, burst, deal, dealt, steady }
 import ./wording
 
 fn verdict_on(trial: RequestLog) -> Verdict {
@@ -91,12 +91,12 @@ test "a type that one release lacks prevents a pass but not a fail, and its time
 }
 
 test "too few minutes give neither a pass nor a fail" {
-  expect verdict_on(dealt([Batch { count: 1000, ms: each(100, 900) }], minutes: each(1, 9)))
+  expect verdict_on(dealt([Batch { count: 1000, ms: each(100, 900), minutes: each(1, 9) }]))
     == :keep_waiting
 }
 
 test "the current release needs its minutes too" {
-  current = dealt([Batch { count: 1000, ms: 100 }], minutes: 9)
+  current = dealt([Batch { count: 1000, ms: 100, minutes: 9 }])
   result = compare(current, steady(1000, each(100, 900)), traffic.policy)
   expect (result.current.minutes, result.trial.minutes) == (9, 10)
   expect result.verdict == :keep_waiting
@@ -373,16 +373,8 @@ type Load = Int where 1 <= it <= 4
 // A stage of a rollout, in which the current release takes 100 ms for each unit of `load`.
 data Stage { minutes: StageMinutes, load: Load }
 
-fn RequestLog.add_crowd(edit self, minute: Int, count: Int, ms: Int, name: Str = "sign") {
-  for _ in 0..count {
-    @add(name, logs.Request { minute, response: :completed(ms * 1000) })
-  }
-}
-
-fn RequestLog.add_stage(edit self, start: Int, stage: Stage, per_minute: Int, base_ms: Int) {
-  for minute in start..start + stage.minutes {
-    @add_crowd(minute, per_minute, stage.load * base_ms)
-  }
+fn Stage.signs(self, from: Int, per_minute: Int, base_ms: Int) -> Batch {
+  Batch { count: @minutes * per_minute, ms: @load * base_ms, from, minutes: @minutes }
 }
 
 test "a rollout that's ramped up or down waits, and each stage gets the verdict it deserves" (
@@ -396,22 +388,22 @@ test "a rollout that's ramped up or down waits, and each stage gets the verdict 
   (trial_ms, deserved) = if is_slower { (130, Verdict.failed) } else { (100, Verdict.passed) }
   var current = RequestLog(), trial = RequestLog()
   for at, stage in stages {
-    current.add_stage(30 * at, stage, 10, 100)
-    trial.add_stage(30 * at, stage, rates[at], trial_ms)
+    deal(edit current, stage.signs(30 * at, 10, 100))
+    deal(edit trial, stage.signs(30 * at, rates[at], trial_ms))
   }
 
   expect compare(current, trial, policy).verdict == :keep_waiting
   for at, stage in stages {
-    var cut = RequestLog()
-    cut.add_stage(30 * at, stage, rates[at], trial_ms)
+    cut = dealt([stage.signs(30 * at, rates[at], trial_ms)])
     expect compare(current, cut, policy).verdict == deserved
   }
 }
 
 // Quick status checks make each minute up to 55 requests.
 fn RequestLog.add_mixed_stage(edit self, start: Int, stage: Stage, signs: Int, base_ms: Int) {
-  @add_stage(start, stage, signs, base_ms)
-  for minute in start..start + stage.minutes { @add_crowd(minute, 55 - signs, 10, "status") }
+  batch = stage.signs(start, signs, base_ms)
+  deal(edit self, batch)
+  deal(edit self, Batch { ..batch, name: "status", count: stage.minutes * (55 - signs), ms: 10 })
 }
 
 test "a mix that changes under a steady total waits, and each stage gets the verdict it deserves" (
@@ -452,8 +444,8 @@ test "a steady share gets its verdict, however the traffic rises and falls" (
   var current = RequestLog(), trial = RequestLog()
   for minute, crowd in crowds {
     load = if crowd > 6 { 2 } else { 1 }
-    current.add_crowd(minute, 3 * crowd * crowd, load * 100)
-    trial.add_crowd(minute, crowd * crowd, load * trial_ms)
+    deal(edit current, burst(minute, 3 * crowd * crowd, ms: load * 100))
+    deal(edit trial, burst(minute, crowd * crowd, ms: load * trial_ms))
   }
 
   expect compare(current, trial, policy).verdict == deserved
@@ -477,12 +469,15 @@ test "a steady sliver shows its true shift, however many quiet minutes it misses
 
   // In each spell, the current release has 24 requests, and the trial has one in the last minute.
   var current = RequestLog(), trial = RequestLog(), last = 0
-  current.add_crowd(0, 24, 100)
-  trial.add_crowd(0, 1, trial_ms)
+  deal(edit current, burst(0, 24, ms: 100))
+  deal(edit trial, burst(0, 1, ms: trial_ms))
   for (minutes, load) in spells {
     last += minutes
-    for number in 0..24 { current.add_crowd(last - number % minutes, 1, load * 100) }
-    trial.add_crowd(last, 1, load * trial_ms)
+    for number in 0..24 {
+      deal(edit current, burst(last - number % minutes, 1, ms: load * 100))
+    }
+
+    deal(edit trial, burst(last, 1, ms: load * trial_ms))
   }
 
   result = compare(current, trial, policy)

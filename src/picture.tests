@@ -40,7 +40,7 @@ test "the picture has the whole chart" {
 }
 
 test "each release's totals are beside its name" {
-  current = dealt([Batch { count: 2000, ms: 100 }, Batch { count: 3, ms: none }], minutes: 12)
+  current = dealt([Batch { count: 2000, ms: 100, minutes: 12 }, Batch { count: 3, ms: none }])
   trial = dealt([Batch { count: 1000, ms: 100 }, Batch { name: "new", count: 7, ms: none }])
   expect lines_of(page_of(current, trial).footnotes).first_items(2) == [
     "Current | 2,003 requests, 3 timeouts, 10 minutes compared, "
@@ -51,16 +51,11 @@ test "each release's totals are beside its name" {
 
 test "the table has a row for each required percentile, under the right titles" {
   // Three of the trial's ten minutes are slow, and each has some timeouts.
-  var trial = RequestLog()
-  for number in 0..1000 {
-    minute = number % 10
-    micros = if minute < 7 { 105_000 } else { 200_000 }
-    trial.add("sign", logs.Request {
-      minute,
-      response: if number < 50 { :timeout } else { :completed(micros) },
-    })
-  }
-
+  trial = dealt([
+    Batch { count: 665, ms: 105, minutes: 7 },
+    Batch { count: 285, ms: 200, from: 7, minutes: 3 },
+    Batch { count: 50, ms: none },
+  ])
   page =
     page_of(steady(20_000, 100), trial, Policy { ..traffic.policy, required: [10, 70, 99, 99.9] })
   expect lines_of(page.figures) == [

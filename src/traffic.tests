@@ -21,21 +21,27 @@ pub fn naming(names: [Text]) -> TypePolicy {
   TypePolicy { minor_under: 5, allowances: Map.of(names, name => (name, Allowance.fixed(50_000))) }
 }
 
-// Requests of one type that all take `ms`, or time out if that's none.
-pub data Batch { name: Text = "sign", count: Int, ms: Int? }
+// Requests of one type that all take `ms`, or time out if that's none. They're dealt out in turn
+// over a run of minutes, which starts at minute `from`.
+pub data Batch { name: Text = "sign", count: Int, ms: Int?, from: Int = 0, minutes: Int = 10 }
 
-// Deals each batch's requests out over the minutes in turn.
-pub fn dealt(batches: [Batch], minutes: Int = 10) -> RequestLog {
-  var log = RequestLog()
-  for batch in batches {
-    for number in 0..batch.count {
-      log.add(batch.name, Request {
-        minute: number % minutes,
-        response: if batch.ms is some(ms) { :completed(ms * 1000) } else { :timeout },
-      })
-    }
+// A batch that comes all in one minute.
+pub fn burst(minute: Int, count: Int, ms: Int?, name: Str = "sign") -> Batch {
+  Batch { name, count, ms, from: minute, minutes: 1 }
+}
+
+pub fn deal(edit log: RequestLog, batch: Batch) {
+  for number in 0..batch.count {
+    log.add(batch.name, Request {
+      minute: batch.from + number % batch.minutes,
+      response: if batch.ms is some(ms) { :completed(ms * 1000) } else { :timeout },
+    })
   }
+}
 
+pub fn dealt(batches: [Batch]) -> RequestLog {
+  var log = RequestLog()
+  for batch in batches { deal(edit log, batch) }
   log
 }
 

@@ -1,6 +1,6 @@
 import ./comparison { Policy }
 import ./matching { Mix }
-import ./traffic
+import ./traffic { burst, deal }
 
 fn two_minutes(first: Int, second: Int) -> Counts { Map.of_pairs([(1, second), (0, first)]) }
 
@@ -28,11 +28,7 @@ test "one request in a hundred billion takes the gap over a tenth" {
 fn two_minute_log(types: [(Text, Int, Int)]) -> RequestLog {
   var log = RequestLog()
   for (name, first, second) in types {
-    for minute, count in [first, second] {
-      for _ in 0..count {
-        log.add(name, logs.Request { minute, response: :completed(1) })
-      }
-    }
+    for minute, count in [first, second] { deal(edit log, burst(minute, count, ms: 1, name)) }
   }
 
   log

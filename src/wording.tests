@@ -1,6 +1,6 @@
 import ./cutoff
 import ./logs { SplitLog }
-import ./traffic { Batch, dealt, median_policy, naming, steady }
+import ./traffic { Batch, burst, dealt, median_policy, naming, steady }
 
 test "times keep their microseconds only when they're short" {
   expect [0, 1, 9999, 10_049, -1_234_560, 1_000_000].map(signed_milliseconds)
@@ -26,7 +26,7 @@ test "the summary gives the verdict, its reasons and the figures" {
 
 test "each reason to wait is given" {
   strays = ["a\n", "b", "c", "d", "e", "f"].map(name => Batch { name, count: 1, ms: 1 })
-  trial = dealt(strays + [Batch { count: 1000, ms: none }], minutes: 1)
+  trial = dealt(strays + [burst(0, count: 1000, ms: none)])
   result = comparison.compare(steady(10_000, none), trial, traffic.policy)
   expect reasons(result, traffic.policy) == [
     "The band crosses the allowance at p50, p99.",
@@ -49,7 +49,7 @@ test "the types that time out come last, by name and shortened" {
 
 test "a reason to wait names the release that it's about" {
   current =
-    dealt([Batch { count: 1000, ms: 1 }, Batch { name: "old", count: 1, ms: 1 }], minutes: 9)
+    dealt([Batch { count: 1000, ms: 1, minutes: 9 }, Batch { name: "old", count: 1, ms: 1 }])
   expect reasons(comparison.compare(current, steady(1000, 1), traffic.policy), traffic.policy) == [
     "The current release has 9 minutes to resample, and needs 10.",
     `Only the current release has "old", which can't be compared.`,
@@ -58,15 +58,8 @@ test "a reason to wait names the release that it's about" {
 
 test "each unclear percentile is listed under its own reason" {
   // The current release's last minute is bad, and the trial's first has some timeouts.
-  var current = dealt([Batch { count: 900, ms: 200 }], minutes: 9), trial = steady(1000, 590)
-  for _ in 0..100 {
-    current.add("sign", logs.Request { minute: 9, response: :completed(8_000_000) })
-  }
-
-  for _ in 0..8 {
-    trial.add("sign", logs.Request { minute: 0, response: :timeout })
-  }
-
+  current = dealt([Batch { count: 900, ms: 200, minutes: 9 }, burst(9, count: 100, ms: 8000)])
+  trial = dealt([Batch { count: 1000, ms: 590 }, burst(0, count: 8, ms: none)])
   policy = Policy { ..traffic.policy, required: [50, 92, 95, 99], allowance: :relative(10) }
   expect reasons(comparison.compare(current, trial, policy), policy) == [
     "The whole band is above the allowance at p50.",
@@ -125,7 +118,7 @@ test "the summary counts the earlier requests apart, and ends with the cutoff in
   since = Timestamp.parse("1970-01-01T02:00:00.000+02:00")
   current = SplitLog {
     earlier: steady(7, 1),
-    judged: dealt([Batch { count: 24, ms: 1 }], minutes: 12),
+    judged: dealt([Batch { count: 24, ms: 1, minutes: 12 }]),
   }
 
   trial = SplitLog { earlier: steady(1, none), judged: steady(20, 1) }
