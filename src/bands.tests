@@ -16,7 +16,7 @@ test "a band matches the model's, which copies out whole minutes" (
   if shares.is_empty() { return }
   (low, high) = model.band_of(current, trial, shares, percentile, seed)
   matched = matching.match_mix(log_of(current), log_of(trial), :current)
-  expect bands_at(matched, [percentile], Resampling { seed, count: 19, confidence: 70 })
+  expect bands_at(matched, [percentile], model.resampling(seed))
     == [Band { low: model.as_shift(low), high: model.as_shift(high) }]
 }
 

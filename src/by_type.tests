@@ -172,7 +172,7 @@ test "each compared type gets what a run on just its rows does, and the model's 
 fn Case.deserved_verdict(self) -> Verdict {
   kept = model.in_trial_minutes(@current, @trial)
   shares = model.shares_of(kept, @trial, is_even: false)
-  if 10 * model.during(@trial, @current).size < 9 * @trial.size
+  if 10 * model.covered_by(@trial, @current).size < 9 * @trial.size
       or model.share_change(kept, @trial, shares) is not none
       or min(model.worth_of(kept, shares), model.worth_of(@trial, shares)) < @policy.min_minutes {
     return :keep_waiting

@@ -1,7 +1,6 @@
-import ./bands { Resampling }
 import ./logs { RequestLog }
 import ./model { Row, log_of }
-import ./traffic { Batch, burst, dealt, steady }
+import ./traffic { Batch, burst, dealt, small_policy, steady }
 
 fn chart_of(trial: RequestLog, policy: Policy = traffic.policy) -> List<Html> {
   draw(comparison.compare(steady(10_000, 100), trial, policy), policy)
@@ -163,14 +162,7 @@ test "every time is drawn on the scale, and only timeouts are in the lanes" (
   percentile: Percentile,
   seed: Int,
 ) {
-  policy = Policy {
-    ..traffic.policy,
-    required: [percentile],
-    allowance: allowed,
-    min_beyond: 1,
-    resampling: Resampling { seed, count: 9, confidence: 80 },
-  }
-
+  policy = Policy { ..small_policy([percentile], seed, confidence: 80), allowance: allowed }
   result = comparison.compare(log_of(current), log_of(trial), policy)
   shapes = draw(result, policy)
   readings = result.points.filter_map(point => point.reading)

@@ -1,8 +1,19 @@
 import random
 import ./bands { Band }
 import ./model { Kind, Minute, Row, Time, log_of }
-import ./traffic { Batch, burst, deal, dealt, steady }
+import ./traffic { Batch, burst, deal, dealt, small_policy, steady }
 import ./wording
+
+const ten_percent = Policy { ..traffic.median_policy, allowance: :relative(10) }
+
+// It allows no slowdown, and its band is narrow, so a few rows often get a pass or a fail.
+fn strict_policy(required: Required, seed: Int, mix: Mix) -> Policy {
+  Policy { ..small_policy(required, seed, mix, confidence: 50), allowance: :fixed(0) }
+}
+
+fn modeled_policy(required: Required, seed: Int, mix: Mix) -> Policy {
+  Policy { ..small_policy(required, seed, mix), resampling: model.resampling(seed) }
+}
 
 fn verdict_on(trial: RequestLog) -> Verdict {
   compare(steady(5000, 100), trial, traffic.policy).verdict
@@ -109,12 +120,7 @@ test "with no requests, nothing is drawn" {
 }
 
 test "the order of the rows makes no difference" (current: List<Row>, trial: List<Row>, seed: Int) {
-  policy = Policy {
-    ..traffic.policy,
-    min_beyond: 1,
-    resampling: Resampling { seed, count: 9, confidence: 60 },
-  }
-
+  policy = small_policy([50, 99], seed)
   var generator = random.new(seed)
   shuffled_current = generator.sample(current, current.size)
   shuffled_trial = generator.sample(trial, trial.size)
@@ -130,14 +136,7 @@ test "the current release's requests outside the trial's span change only its to
   allowed: Allowance,
   seed: Int,
 ) {
-  policy = Policy {
-    required: [10, 50],
-    allowance: allowed,
-    mix,
-    min_beyond: 1,
-    min_minutes: 1,
-    resampling: Resampling { seed, count: 9, confidence: 60 },
-  }
+  policy = Policy { ..small_policy([10, 50], seed, mix), allowance: allowed }
 
   // The minute that the trial lacks can come before or after its own.
   gap: Minute = each(0, 3)
@@ -179,14 +178,7 @@ test "a point's times and band match the model's" (
   percentile: Percentile,
   seed: Int,
 ) {
-  policy = Policy {
-    ..traffic.policy,
-    required: [10, 50, percentile],
-    mix,
-    min_beyond: 1,
-    resampling: Resampling { seed, count: 19, confidence: 70 },
-  }
-
+  policy = modeled_policy([10, 50, percentile], seed, mix)
   kept = model.in_trial_minutes(current, trial)
   shares = model.shares_of(kept, trial, is_even: mix is :even)
   for point in compare(log_of(current), log_of(trial), policy).required_points {
@@ -214,22 +206,14 @@ test "a clear result is a verdict just if it's covered and steady, in minutes wo
   trial_crowds: [(Minute, Kind, Crowd); 6],
   is_slower: Bool,
 ) {
-  policy = Policy {
-    ..traffic.policy,
-    required: [10],
-    allowance: :fixed(0),
-    min_beyond: 1,
-    min_minutes: each(1, 2, 3, 4),
-    resampling: Resampling { seed: 1, count: 9, confidence: 50 },
-  }
-
+  policy = Policy { ..strict_policy([10], seed: 1, :current), min_minutes: each(1, 2, 3, 4) }
   current = rows_of(current_crowds, 1)
   trial = rows_of(trial_crowds, if is_slower { 9 } else { 0 })
   kept = model.in_trial_minutes(current, trial)
   shares = model.shares_of(kept, trial, is_even: false)
   worths = (model.worth_of(kept, shares), model.worth_of(trial, shares))
   is_enough = min(worths.0, worths.1) >= policy.min_minutes
-    and 10 * model.during(trial, current).size >= 9 * trial.size
+    and 10 * model.covered_by(trial, current).size >= 9 * trial.size
     and model.share_change(kept, trial, shares) is none
   has_same_types = (kept + trial).all(row => shares.any(share => share.0 == row.kind))
 
@@ -261,12 +245,7 @@ test "just the requests outside the trial's minutes are set aside, and only thei
   mix: Mix,
   other: Row,
 ) {
-  policy = Policy {
-    ..traffic.median_policy,
-    mix,
-    min_minutes: 1,
-    resampling: Resampling { seed, count: 9, confidence: 60 },
-  }
+  policy = Policy { ..small_policy([50], seed, mix), min_beyond: 10 }
 
   // At these sizes, a silent minute is seldom, sometimes and usually a pause.
   most = each(10, 40, 100)
@@ -288,14 +267,7 @@ test "a change of share prevents a verdict, and is reported just as the model fi
   mix: Mix,
   is_slower: Bool,
 ) {
-  policy = Policy {
-    required: [10],
-    allowance: :fixed(0),
-    mix,
-    min_beyond: 1,
-    min_minutes: 1,
-    resampling: Resampling { seed, count: 9, confidence: 50 },
-  }
+  policy = strict_policy([10], seed, mix)
 
   // The square root sets the limit below 400 requests, and the tenth above.
   most = each(10, 50, 250)
@@ -336,15 +308,7 @@ test "types that mostly time out prevent a pass and nothing else, and are the la
   mix: Mix,
   is_slower: Bool,
 ) {
-  policy = Policy {
-    required: [5],
-    allowance: :fixed(0),
-    mix,
-    min_beyond: 1,
-    min_minutes: 1,
-    resampling: Resampling { seed, count: 9, confidence: 50 },
-  }
-
+  policy = strict_policy([5], seed, mix)
   var generator = random.new(seed)
   current = rows_with_timeouts(edit generator, 1) + set_aside.map(row => Row { ..row, minute: 1 })
   trial = rows_with_timeouts(edit generator, if is_slower { 9 } else { 0 })
@@ -383,7 +347,6 @@ test "a rollout that's ramped up or down waits, and each stage gets the verdict 
   is_ramped_up: Bool,
   is_slower: Bool,
 ) {
-  policy = Policy { ..traffic.policy, required: [50], allowance: :relative(10) }
   rates = if is_ramped_up { [5, 5 * ramp] } else { [5 * ramp, 5] }
   (trial_ms, deserved) = if is_slower { (130, Verdict.failed) } else { (100, Verdict.passed) }
   var current = RequestLog(), trial = RequestLog()
@@ -392,10 +355,10 @@ test "a rollout that's ramped up or down waits, and each stage gets the verdict 
     deal(edit trial, stage.signs(30 * at, rates[at], trial_ms))
   }
 
-  expect compare(current, trial, policy).verdict == :keep_waiting
+  expect compare(current, trial, ten_percent).verdict == :keep_waiting
   for at, stage in stages {
     cut = dealt([stage.signs(30 * at, rates[at], trial_ms)])
-    expect compare(current, cut, policy).verdict == deserved
+    expect compare(current, cut, ten_percent).verdict == deserved
   }
 }
 
@@ -413,7 +376,7 @@ test "a mix that changes under a steady total waits, and each stage gets the ver
   is_ramped_up: Bool,
   is_slower: Bool,
 ) {
-  policy = Policy { ..traffic.policy, required: [75], allowance: :relative(10), mix }
+  policy = Policy { ..ten_percent, required: [75], mix }
   signs = if is_ramped_up { [5, 5 * ramp] } else { [5 * ramp, 5] }
   (trial_ms, deserved) = if is_slower { (130, Verdict.failed) } else { (100, Verdict.passed) }
   var current = RequestLog(), trial = RequestLog()
@@ -432,14 +395,7 @@ test "a steady share gets its verdict, however the traffic rises and falls" (
   crowds: [Crowd; 12],
   is_slower: Bool,
 ) {
-  policy = Policy {
-    ..traffic.policy,
-    required: [50],
-    allowance: :relative(10),
-    min_beyond: 1,
-    min_minutes: 1,
-  }
-
+  policy = Policy { ..ten_percent, min_beyond: 1, min_minutes: 1 }
   (trial_ms, deserved) = if is_slower { (130, Verdict.failed) } else { (100, Verdict.passed) }
   var current = RequestLog(), trial = RequestLog()
   for minute, crowd in crowds {
@@ -457,14 +413,7 @@ test "a steady sliver shows its true shift, however many quiet minutes it misses
   spells: [(Spacing, Load); 12],
   is_slower: Bool,
 ) {
-  policy = Policy {
-    ..traffic.policy,
-    required: [20, 50, 80],
-    allowance: :relative(10),
-    min_beyond: 1,
-    min_minutes: 1,
-  }
-
+  policy = Policy { ..ten_percent, required: [20, 50, 80], min_beyond: 1, min_minutes: 1 }
   trial_ms = if is_slower { 130 } else { 100 }
 
   // In each spell, the current release has 24 requests, and the trial has one in the last minute.
@@ -512,15 +461,8 @@ test "a percentile is within a percentage only if enough resamples are, each by 
   mix: Mix,
 ) {
   percent = each(0, 50, 100, 300)
-  policy = Policy {
-    required: [25, 50, 75],
-    allowance: Allowance.read("{percent}%") else panic("not a percentage"),
-    mix,
-    min_beyond: 1,
-    min_minutes: 1,
-    resampling: Resampling { seed, count: 19, confidence: 70 },
-  }
-
+  allowed = Allowance.read("{percent}%") else panic("not a percentage")
+  policy = Policy { ..modeled_policy([25, 50, 75], seed, mix), allowance: allowed }
   var generator = random.new(seed)
   current = uneven_rows(edit generator, 9)
   trial = uneven_rows(edit generator, 4)

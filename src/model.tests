@@ -1,6 +1,7 @@
 // A slow, plain model of weighted percentiles and bands, for other tests to compare with. It shares
 // no arithmetic with the program.
 import random
+import ./bands { Resampling }
 import ./logs { Request, RequestLog }
 import ./percentiles { Percentile }
 import ./response { Response, Shift }
@@ -27,7 +28,7 @@ pub fn log_of(rows: [Row]) -> RequestLog {
 }
 
 // The rows in minutes in which `others` has one.
-pub fn during(rows: [Row], others: [Row]) -> List<Row> {
+pub fn covered_by(rows: [Row], others: [Row]) -> List<Row> {
   rows.filter(row => others.any(other => other.minute == row.minute))
 }
 
@@ -179,6 +180,9 @@ pub fn as_shift(number: Int) -> Shift {
   if number == endless { return :endlessly_slower }
   if number == -endless { :endlessly_faster } else { :by(number) }
 }
+
+// What to ask of the program, to get the resamples and the band that are modeled below.
+pub fn resampling(seed: Int) -> Resampling { Resampling { seed, count: 19, confidence: 70 } }
 
 // Both releases' rows in each of 19 resamples.
 fn resamples_of(

@@ -1,9 +1,10 @@
 // Made-up traffic, and a policy to judge it by, for other tests.
 import ./allowance { Allowance }
-import ./bands { Resampling }
+import ./bands { Confidence, Resampling }
 import ./by_type { TypePolicy }
-import ./comparison { Policy }
+import ./comparison { Policy, Required }
 import ./logs { Request, RequestLog }
+import ./matching { Mix }
 
 pub const policy = Policy {
   required: [50, 99],
@@ -15,6 +16,23 @@ pub const policy = Policy {
 }
 
 pub const median_policy = Policy { ..policy, required: [50] }
+
+// One minute is enough for a verdict, and one request beyond a percentile. It takes nine resamples.
+pub fn small_policy(
+  required: Required,
+  seed: Int,
+  mix: Mix = :current,
+  confidence: Confidence = 60,
+) -> Policy {
+  Policy {
+    ..policy,
+    required,
+    mix,
+    min_beyond: 1,
+    min_minutes: 1,
+    resampling: Resampling { seed, count: 9, confidence },
+  }
+}
 
 // Each of these types is allowed 50 ms.
 pub fn naming(names: [Text]) -> TypePolicy {
