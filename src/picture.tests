@@ -7,7 +7,7 @@ import ./traffic_share { Part, ShareChange }
 
 // Reads a section's labels as a viewer would: from the top down, and each line from the left.
 fn lines_of(section: Str) -> List<Text> {
-  labels = section.lines().filter(line => line.starts_with("<text ")).map(line => {
+  labels = labels_in(section).map(line => {
     [_, _, _, x, _, y, ..] = line.split('\'').list() else panic("a label has a class, x and y")
     (pixels(y), pixels(x), between(line, ">", "</text>").replace("&#39;", "'"))
   })
@@ -22,15 +22,29 @@ fn between(text: Str, start: Str, end: Str) -> Text {
   (text.cut_text(start).1 else panic("the start is missing")).cut_text(end).0
 }
 
-data Page { heading: Text, legend: Text, figures: Text, footnotes: Text }
-
-fn page_of(current: RequestLog, trial: RequestLog, policy: Policy = traffic.policy) -> Page {
-  sections_of(draw(comparison.compare(current, trial, policy), policy))
+// A picture's sections, from the top down.
+fn sections_of(picture: Str) -> List<Text> {
+  picture.split_text("<g ").map(group => "{group.cut_text("</g>").0}")[1..]
 }
 
-fn sections_of(picture: Str) -> Page {
-  [_, top, _, key, rows, bottom] = picture.split_text("<g ").list() else panic("five sections")
+fn top_of(section: Str) -> F64 { pixels(between(section, "translate(0 ", ")")) }
+
+fn height_of(picture: Str) -> F64 { pixels(between(picture, "viewBox='0 0 960 ", "'")) }
+
+fn labels_in(section: Str) -> List<Str> {
+  section.lines().filter(line => line.starts_with("<text "))
+}
+
+// The sections around the chart, in a picture without --by-type.
+data Page { heading: Text, legend: Text, figures: Text, footnotes: Text }
+
+fn Page.new(picture: Str) -> Page {
+  [top, _, key, rows, bottom] = sections_of(picture) else panic("five sections")
   Page { heading: top, legend: key, figures: rows, footnotes: bottom }
+}
+
+fn page_of(current: RequestLog, trial: RequestLog, policy: Policy = traffic.policy) -> Page {
+  Page(draw(comparison.compare(current, trial, policy), policy))
 }
 
 test "the picture has the whole chart" {
@@ -181,7 +195,7 @@ test "the reasons and totals are all there and fit, with billions of requests an
     if edit point.reading is some(reading) { reading.is_often_over = true }
   }
 
-  page = sections_of(draw(result, policy))
+  page = Page(draw(result, policy))
   reasons = wording.reasons(result, policy)
   lines = lines_of(page.heading)
   expect reasons.size == 5 and lines[2..].join(" ") == reasons.join(" ")
@@ -213,15 +227,15 @@ test "the page grows with its table, so that no section is covered or cut off" {
   policy = Policy { ..traffic.policy, required: percentiles.plotted([]).first_items(each(1, 108)) }
   picture = draw(comparison.compare(steady(100, 100), steady(100, 200), policy), policy)
   var lowest = 0.0
-  for section in picture.split_text("<g ").list()[1..] {
-    top = pixels(between(section, "translate(0 ", ")"))
+  for section in sections_of(picture) {
+    top = top_of(section)
     expect top >= lowest
-    for line in section.lines().filter(line => line.starts_with("<text ")) {
+    for line in labels_in(section) {
       lowest = max(lowest, top + pixels(between(line, " y='", "'")))
     }
   }
 
-  expect lowest < pixels(between(picture, "viewBox='0 0 960 ", "'"))
+  expect lowest < height_of(picture)
 }
 
 // Types that are named t1, t2 and so on. The trial's last one is too slow.
@@ -232,21 +246,18 @@ fn numbered_types(count: Int) -> Breakdown {
   by_type.judge(dealt(current), dealt(trial), median_policy, naming(["t1"]))
 }
 
-fn groups_in(picture: Str) -> List<Text> {
-  picture.split_text("<g ").map(group => "{group.cut_text("</g>").0}")[1..]
-}
-
 test "the first six types get a panel, in order, and a line counts the rest" {
-  groups = groups_in(draw_by_type(numbered_types(8), median_policy))
+  sections = sections_of(draw_by_type(numbered_types(8), median_policy))
   (usual, own) = ("allowed slowdown: 20ms", "allowed slowdown: 50ms")
-  expect groups[5..].map(group => lines_of(group).first_items(2).join(" / ")) == [
+  expect sections[5..].map(section => lines_of(section).first_items(2).join(" / ")) == [
     "Each type alone",
     "&quot;t8&quot; | &quot;t1&quot; / FAIL | {usual} | PASS | {own}",
     "&quot;t2&quot; | &quot;t3&quot; / PASS | {usual} | PASS | {usual}",
     "&quot;t4&quot; | &quot;t5&quot; / PASS | {usual} | PASS | {usual}",
     "And 2 more types, judged but not drawn.",
   ]
-  expect groups[6].contains("class='strong failed'") and groups[6].contains("class='strong passed'")
+  expect sections[6].contains("class='strong failed'")
+    and sections[6].contains("class='strong passed'")
 }
 
 test "no type is counted unless it lacks a panel" {
@@ -259,20 +270,20 @@ test "no type is counted unless it lacks a panel" {
 
 test "each panel has its own type's plot, below the overall comparison as it was" {
   result = numbered_types(2)
-  groups = groups_in(draw_by_type(result, median_policy))
-  before = groups_in(draw(result.overall, median_policy))
-  for at in 1..5 { expect groups[at].cut('>').1 == before[at].cut('>').1 }
+  sections = sections_of(draw_by_type(result, median_policy))
+  before = sections_of(draw(result.overall, median_policy))
+  for at in 1..5 { expect sections[at].cut('>').1 == before[at].cut('>').1 }
 
   for (judged, start) in [(result.types[0], 36.0), (result.types[1], 504.0)] {
     shapes: Html = "{chart.draw_small(judged.alone, judged.policy, start, start + 420.0, y: 42.0)}"
-    expect groups[6].contains(shapes.xml())
+    expect sections[6].contains(shapes.xml())
   }
 }
 
 data Box { left: F64, right: F64, top: F64, bottom: F64 }
 
 // Where a label of ASCII or ∞ is. Bold text is taken to be a tenth wider.
-fn box_of(label: Str, group_top: F64) -> Box {
+fn box_of(label: Str, section_top: F64) -> Box {
   class = between(label, "class='", "'")
   var size = if class.contains("title") {
     21.0
@@ -294,16 +305,15 @@ fn box_of(label: Str, group_top: F64) -> Box {
     0.0
   }
 
-  (x, y) = (pixels(between(label, " x='", "'")), group_top + pixels(between(label, " y='", "'")))
+  (x, y) = (pixels(between(label, " x='", "'")), section_top + pixels(between(label, " y='", "'")))
   Box { left: x - before, right: x - before + span, top: y - 0.9 * size, bottom: y + 0.2 * size }
 }
 
 // From the totals down, no label overlaps another or runs off the page.
 fn expect_labels_apart(picture: Str) {
-  height = pixels(between(picture, "viewBox='0 0 960 ", "'"))
-  boxes = groups_in(picture)[4..].flat_map(group => {
-    top = pixels(between(group, "translate(0 ", ")"))
-    group.lines().filter(line => line.starts_with("<text ")).map(label => box_of(label, top))
+  height = height_of(picture)
+  boxes = sections_of(picture)[4..].flat_map(section => {
+    labels_in(section).map(label => box_of(label, top_of(section)))
   })
 
   for at, box in boxes {
@@ -339,7 +349,7 @@ test "no label of a panel overlaps another or runs off, whatever the names and f
 test "an odd name is kept in its place, in the reasons and on its panel, and adds no markup" {
   log = dealt([Batch { name: "<b>&\u{FFFF}\u{202E}" + "‱".repeat(99), count: 1, ms: 1 }])
   picture = draw_by_type(by_type.judge(log, log, median_policy, naming([])), median_policy)
-  labels = picture.lines().filter(line => line.starts_with("<text ") and line.contains("‱"))
+  labels = labels_in(picture).filter(label => label.contains("‱"))
   expect labels.size == 2 and labels.all(label => label.contains("&lt;b&gt;&amp;��‱"))
   expect pixels(between(labels[0], "textLength='", "'")) <= right - left
   expect pixels(between(labels[1], "textLength='", "'")) <= panel_width
@@ -351,7 +361,7 @@ fn heading_for(names: [Text]) -> Text {
   part = Part { so_far: 1, total: 1 }
   result.share_change = ShareChange { minute: 0, current: part, trial: part, type_name: names[0] }
   result.timing_out = names
-  sections_of(draw(result, median_policy)).heading
+  Page(draw(result, median_policy)).heading
 }
 
 test "the reasons about a type's share and timeouts fit, whatever the names" (
@@ -391,7 +401,7 @@ test "the cutoff is shown once, below the totals, which wrap so that billions of
     each(draw(result.overall, median_policy, since), draw_by_type(result, median_policy, since))
   totals = "{shown} requests, {shown} timeouts, 999,999 minutes compared, "
     + "{shown} requests before the cutoff"
-  expect lines_of(groups_in(picture)[4]).first_items(4) == [
+  expect lines_of(sections_of(picture)[4]).first_items(4) == [
     "Current | {totals},",
     "{shown} requests outside the trial's minutes",
     "Trial | {totals}",
