@@ -35,6 +35,9 @@ expect_exit 0 "$PROGRAM" current.csv healthy.csv --seed 2
 expect_exit 1 "$PROGRAM" current.csv slow.csv
 expect_text err 'above the allowance at p99.'
 
+# That's the summary that the README shows.
+sed -n '/^    FAIL$/,/^    trial:/p' "$(dirname "$0")/../README.md" | sed 's/^    //' | cmp - err
+
 expect_exit 1 "$PROGRAM" current.csv timeouts.csv
 expect_text err "13,500 requests, $(grep -c timeout timeouts.csv) timeouts"
 
